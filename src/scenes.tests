@@ -1,0 +1,34 @@
+// Helpers for the tests that run the real server on a simulated network, disk and clock.
+import json { Json }
+import server/scenarios { Reply, TestClient, as_user }
+import ./main
+
+const token_settings: List<Str> = [
+  "SHIPPER_TOKENS=shipper:shipper-token-for-tests",
+  "ENGINEER_TOKENS=engineer:engineer-token-for-tests",
+  "MAINTAINER_TOKENS=maintainer:maintainer-token-for-tests",
+]
+
+pub fn with_server(scene: fn()) { scenarios.run(main.main, settings: token_settings, scene) }
+
+fn client(name: Str) -> TestClient {
+  as_user(name).with_header("authorization", "Bearer {name}-token-for-tests")
+}
+
+pub fn shipper() -> TestClient { client("shipper") }
+pub fn engineer() -> TestClient { client("engineer") }
+pub fn maintainer() -> TestClient { client("maintainer") }
+
+data SentLine is Json { at: Text, text: Text }
+
+pub const noon = "2027-03-01T12:00:00Z"
+
+pub fn batch(texts: [Str], at: Str = noon) -> Text {
+  json.object().put("lines", texts.map(text => SentLine { at, text })).finish()
+}
+
+pub fn ship(texts: [Str], at: Str = noon) -> Reply {
+  reply = shipper().post("/lines", batch(texts, at))
+  expect reply.status() == 201
+  reply
+}
