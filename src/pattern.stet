@@ -1,0 +1,110 @@
+// What a template looks like: a row of fixed words and blanks.
+import ./words { Split }
+
+// A word with a digit in it is taken for a value from the start. An alarm word, such as "failed",
+// doesn't fit an ordinary blank, so that bad news can't hide in the template for good news.
+pub type Slot =
+  | word(Text)   // just this word
+  | alarm(Text)  // just this alarm word
+  | number       // any word that has a digit
+  | value        // any word but an alarm word
+  | anything     // any word, which only a merge by hand asks for
+
+// The gaps are those of the template's first line. They're for display, and for saving space, and
+// play no part in matching.
+pub data Pattern { slots: List<Slot>, gaps: List<Text> } where gaps.size == slots.size + 1
+
+// The narrowest pattern that a line fits.
+pub fn narrowest(line: Split) -> Pattern {
+  Pattern { slots: line.words.map(word => narrowest_slot(word)), gaps: line.gaps }
+}
+
+fn narrowest_slot(word: Str) -> Slot {
+  if word.bytes.any(byte => byte.is_digit()) { return :number }
+  if alarm_words.has(word.trim_end_chars(sentence_ends).lower_ascii()) {
+    :alarm(word)
+  } else {
+    :word(word)
+  }
+}
+
+const sentence_ends = ascii_set(".!")
+
+const alarm_words: Set<Text> = Set.of(
+  """
+    aborted alert cannot can't crashed crit critical denied emerg err error exception fail failed
+    failure fatal invalid killed panic refused rejected severe timed timeout unable warn warning
+    """.words()
+    .map(word => "{word}")
+)
+
+// Returns none for a blank.
+pub fn Slot.fixed_word(self) -> Str? {
+  match self {
+    :word(word) | :alarm(word) => word
+    :number | :value | :anything => none
+  }
+}
+
+pub fn Slot.is_blank(self) -> Bool { @fixed_word() is none }
+
+// Whether every word that fits `other` fits this slot too.
+pub fn Slot.covers(self, other: Slot) -> Bool {
+  match self {
+    :anything => true
+    :value => other is :word(_) | :number | :value
+    :word(_) | :alarm(_) | :number => self == other
+  }
+}
+
+// The narrowest slot that covers both.
+fn Slot.widened(self, other: Slot) -> Slot {
+  claim result.covers(self) and result.covers(other)
+  claim every slot: Slot {
+    if slot.covers(self) and slot.covers(other) { slot.covers(result) }
+  }
+
+  if self == other { return self }
+  if Slot.value.covers(self) and Slot.value.covers(other) { :value } else { :anything }
+}
+
+// Whether every line that fits `other` fits this pattern too.
+pub fn Pattern.covers(self, other: Pattern) -> Bool {
+  @slots.size == other.slots.size and every i in 0..@slots.size { @slots[i].covers(other.slots[i]) }
+}
+
+// The narrowest pattern that covers both. There's none if they differ in length.
+pub fn Pattern.widened(self, other: Pattern) -> Pattern? {
+  claim (result is none) == (@slots.size != other.slots.size)
+  claim if result is some(wide) { wide.covers(self) and wide.covers(other) }
+  claim if @covers(other) { result == self }
+
+  if @slots.size != other.slots.size { return none }
+  Pattern {
+    slots: List.filled_by(@slots.size, i => @slots[i].widened(other.slots[i])),
+    gaps: @gaps,
+  }
+}
+
+// Whether this still describes one kind of message. Learning never widens a template past that.
+pub fn Pattern.is_specific(self) -> Bool {
+  fixed_words = @slots.count(slot => not slot.is_blank())
+  not @slots.has(:anything) and fixed_words >= 2 * @slots.count(slot => slot is :value)
+}
+
+// Ranks patterns that take the same line. The lower one says more about it.
+pub fn Pattern.breadth(self) -> Int {
+  @slots.count(slot => slot is :value) + 2 * @slots.count(slot => slot is :anything)
+}
+
+pub fn Pattern.text(self) -> Text {
+  Split { gaps: @gaps, words: @slots.map(slot => slot.text()) }.join()
+}
+
+fn Slot.text(self) -> Text {
+  match self {
+    :word(word) | :alarm(word) => word
+    :number => "<#>"
+    :value | :anything => "<*>"
+  }
+}
