@@ -49,3 +49,6 @@ pub Shipper is verbs.Caller<Text> {
     Shipper { caller: by }
   }
 }
+
+// An engineer or a maintainer.
+pub type Reader = verbs.HasRole<Text, engineer_role>

@@ -33,3 +33,24 @@ test "a bad batch is refused whole" {
     expect ship(["fine"]).int_at("lines.0.id") == 1
   })
 }
+
+test "a line comes back exactly, even after its template has widened" {
+  with_server(() => {
+    first = "  user ann\tpaid  €5, thanks \r\n"
+    second = "user bo paid €7; thanks"
+    expect ship([first, ""], at: "2027-03-01T13:00:00.123456789+01:00").int_at("lines.0.template")
+      == 1
+    expect engineer().get("/lines/1").json_at("values") == `["€5"]`
+
+    expect ship([second]).int_at("lines.0.template") == 1
+    power_loss()
+    start([])
+    for i, text in [first, "", second] {
+      expect engineer().get("/lines/{i + 1}").text_at("text") == text
+    }
+
+    expect engineer().get("/lines/1").json_at("values") == `["ann","€5"]`
+    expect engineer().get("/lines/1").text_at("at") == "2027-03-01T12:00:00.123456789Z"
+    expect engineer().get("/lines/4").status() == 404
+  })
+}
