@@ -1,36 +1,45 @@
 // Saves lines under their templates, and rebuilds them.
 import time
+import ./counts
 import ./learning
 import ./packing
 import ./pattern
-import ./state { Line, LineId, State, TemplateId }
+import ./periods
+import ./state { Line, LineId, Seen, State, TemplateId }
 import ./words { Split }
 
 pub data Incoming { at: time.Timestamp, split: Split }
 pub data Receipt { id: LineId, template: TemplateId }
 
+// Learns from the whole batch first, so that each template's rows are then written just once.
 pub fn add(edit state: State, batch: [Incoming]) -> List<Receipt> {
-  var receipts = List<Receipt>()
+  var ids = List<TemplateId>()
   for line in batch {
-    template = learning.learn(edit state, pattern.narrowest(line.split))
-    receipts.push(Receipt { id: save(edit state, template, line), template })
+    ids.push(learning.learn(edit state, pattern.narrowest(line.split)))
   }
 
-  receipts
+  var groups = Map<TemplateId, List<Size>>()
+  for i, id in ids { groups.get_or_insert(id, []).push(i) }
+
+  first_id = state.line_count + 1
+  for id, positions in groups { save(edit state, id, batch, positions, first_id) }
+  state.line_count += batch.size
+  List.filled_by(batch.size, i => Receipt { id: first_id + i, template: ids[i] })
 }
 
-fn save(edit state: State, id: TemplateId, line: Incoming) -> LineId {
-  template = state.template(id)
-  packed = packing.pack(template.pattern, line.split) else panic("a line fits its template")
-  state.line_count += 1
-  state.lines.insert(state.line_count, Line {
-    at: line.at,
-    template: id,
-    version: template.version,
-    packed,
-  })
+// Saves and counts the lines at `positions` in the batch, which all belong to one template.
+fn save(edit state: State, id: TemplateId, batch: [Incoming], positions: [Size], first_id: LineId) {
+  var template = state.template(id)
+  for i in positions {
+    at = batch[i].at
+    packed = packing.pack(template.pattern, batch[i].split) else panic("a line fits its template")
+    state.lines.insert(first_id + i, Line { at, template: id, version: template.version, packed })
+    template.include(Seen { first: at, last: at })
+  }
 
-  state.line_count
+  template.count += positions.size
+  state.templates.put(id, template)
+  counts.add(edit state, id, positions.map(i => periods.minute_of(batch[i].at)))
 }
 
 pub fn rebuild(state: State, line: Line) -> Split {

@@ -11,9 +11,11 @@ import server/saved_state_disk
 import ./access
 import ./line_routes
 import ./state { database }
+import ./template_routes
 
 fn add_routes(edit router: http.Router<Text>) {
   line_routes.add_routes(edit router)
+  template_routes.add_routes(edit router)
   router.health("/healthz", () => true)
 }
 

@@ -4,13 +4,29 @@ import server/saved_state { Tx }
 import server/store
 import ./packing { Packed }
 import ./pattern { Pattern }
+import ./periods { Minute, Step }
 
 // Lines and templates are each numbered from 1, in the order that they're made.
 pub type LineId = Int
 pub type TemplateId = Int
 
-// The version goes up each time that the pattern widens.
-pub data Template { pattern: Pattern, version: Int = 1 }
+pub data Template {
+  pattern: Pattern,
+  version: Int = 1,  // It goes up each time that the pattern widens.
+  count: Int = 0,
+  seen: Seen? = none,  // It's none only until the batch that made the template has been counted.
+}
+
+// The earliest and the latest timestamp of a template's lines.
+pub data Seen { first: time.Timestamp, last: time.Timestamp }
+
+pub fn Template.include(edit self, seen: Seen) {
+  known = @seen else seen
+  @seen = Seen { first: min(known.first, seen.first), last: max(known.last, seen.last) }
+}
+
+// A bucket's length and start in minutes, and the template that its lines were saved under.
+pub type CountKey = (Int, Minute, TemplateId)
 
 // A line names the version that it was packed under, so a change to its template doesn't touch it.
 pub data Line { at: time.Timestamp, template: TemplateId, version: Int, packed: Packed }
@@ -20,6 +36,7 @@ pub type State {
   pub templates: store.Table<TemplateId, Template, store.InMemory, TemplateIndexes> = store.Table(),
   pub versions: store.Table<(TemplateId, Int), Pattern, store.OnDisk> = store.Table(),
   pub lines: store.Table<LineId, Line, store.OnDisk> = store.Table(),
+  pub counts: store.Table<CountKey, Int, store.OnDisk, CountIndexes> = store.Table(),
   pub last_template_id: TemplateId = 0,
   pub line_count: Int = 0,
 }
@@ -36,6 +53,15 @@ TemplateIndexes is store.Indexes<TemplateId, Template> {
   }
 }
 
+pub data CountIndexes { template: store.Index<(TemplateId, Int, Minute)> }
+
+CountIndexes is store.Indexes<CountKey, Int> {
+  fn add_keys(edit self, key: CountKey, _count: Int) {
+    (length, start, id) = key
+    @template.add((id, length, start))
+  }
+}
+
 // For an id that came from the stored data, and not from a caller.
 pub fn State.template(self, id: TemplateId) -> Template {
   @templates.get(id) else panic("a stored id names a template")
@@ -43,7 +69,7 @@ pub fn State.template(self, id: TemplateId) -> Template {
 
 pub State is saved_state.Stored {
   fn rules(before: State, after: State, edit tx: Tx) {
-    State { templates, versions, lines, last_template_id: _, line_count: _ } = after
+    State { templates, versions, lines, counts, last_template_id: _, line_count } = after
 
     history_is_fixed = lines.all_old_rows(before.lines, _ => false)
       and versions.all_old_rows(before.versions, _ => false)
@@ -55,5 +81,11 @@ pub State is saved_state.Stored {
     })
 
     tx.guard_rule("a template's pattern is saved under its version", is_versioned)
+
+    added = i128(line_count) - i128(before.line_count)
+    adds_up = lines.total_change(before.lines, _ => 1) == added
+      and templates.total_change(before.templates, template => template.count) == added
+      and counts.total_change(before.counts, count => count) == added * Step.all.size
+    tx.guard_rule("the counts add up to the lines", adds_up)
   }
 }

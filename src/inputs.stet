@@ -1,0 +1,32 @@
+// What several routes read from a query.
+import error
+import time
+import ./periods { Minute, Period, Step }
+
+pub type PageSize = Int where 1 <= it <= 200
+
+// Counts are kept in whole steps. Rounding a period to fit would give an answer to another
+// question, so one that doesn't fit is refused. The names are those of the query's fields.
+pub fn period(
+  from_name: Str,
+  from: time.Timestamp,
+  to_name: Str,
+  to: time.Timestamp,
+  step: Step = :minute,
+) -> Period {
+  (start, end) = (boundary(from_name, from, step), boundary(to_name, to, step))
+  if start >= end {
+    fail error.with_field(error.bad_request("must be after the period's start"), to_name)
+  }
+
+  Period { from: start, to: end }
+}
+
+fn boundary(name: Str, at: time.Timestamp, step: Step) -> Minute {
+  start = step.bucket(periods.minute_of(at))
+  if periods.start_of(start) != at {
+    fail error.with_field(error.bad_request("must be the start of a whole {step} in UTC"), name)
+  }
+
+  start
+}
