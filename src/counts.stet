@@ -28,3 +28,19 @@ pub fn series(state: State, id: TemplateId, step: Step, period: Period) -> Map<M
 
   buckets
 }
+
+// The count of each template that has lines in the period.
+pub fn by_template(state: State, period: Period) -> Map<TemplateId, Int> {
+  var totals = Map<TemplateId, Int>()
+  for span in period.spans() {
+    length = span.step.minutes
+    for row in state.counts.all()
+        .from((length, span.period.from))
+        .before((length, span.period.to)) {
+      (_, _, id) = row.key()
+      totals.get_or_insert(id, 0) += row.value()
+    }
+  }
+
+  totals
+}

@@ -9,6 +9,7 @@ import server/http
 import server/saved_state
 import server/saved_state_disk
 import ./access
+import ./comparison
 import ./line_routes
 import ./state { database }
 import ./template_routes
@@ -16,6 +17,7 @@ import ./template_routes
 fn add_routes(edit router: http.Router<Text>) {
   line_routes.add_routes(edit router)
   template_routes.add_routes(edit router)
+  comparison.add_routes(edit router)
   router.health("/healthz", () => true)
 }
 

@@ -32,3 +32,9 @@ pub fn ship(texts: [Str], at: Str = noon) -> Reply {
   expect reply.status() == 201
   reply
 }
+
+// Compares the hour before noon with the hour after.
+pub fn compare_at_noon(options: Str = "") -> Reply {
+  before = "before_from=2027-03-01T11:00:00Z&before_to={noon}"
+  engineer().get("/compare?{before}&after_from={noon}&after_to=2027-03-01T13:00:00Z{options}")
+}

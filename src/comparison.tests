@@ -1,0 +1,51 @@
+import server/scenarios { Reply }
+import ./scenes { compare_at_noon, ship, with_server }
+
+with scenarios
+
+const before_noon = "2027-03-01T11:59:59.999Z"
+
+fn traffic(kinds: [(Str, Int)]) -> List<Str> {
+  kinds.flat_map(((text, count)) => List.filled(count, text))
+}
+
+fn texts(report: Reply, list: Str) -> List<Text> {
+  size = report.int_at("{list}.templates.size")
+  List.filled_by(size, i => report.text_at("{list}.templates.{i}.text"))
+}
+
+test "a release shows what appeared, vanished and surged" {
+  with_server(() => {
+    _ = ship(traffic([("served page 1", 90), ("cache warm", 5), ("retry 1", 5)]), at: before_noon)
+    _ = ship(traffic([("served page 2", 150), ("odd", 1), ("db timeout", 29), ("retry 2", 20)]))
+    report = compare_at_noon()
+    expect report.int_at("lines_before") == 100 and report.int_at("lines_after") == 200
+    expect texts(report, "appeared") == ["db timeout", "odd"]
+    expect texts(report, "vanished") == ["cache warm"]
+    expect report.json_at("surged.templates")
+      == `[{"template":3,"text":"retry <#>","before":5,"after":20}]`
+
+    strict = compare_at_noon("&factor=2.01&limit=1")
+    expect strict.int_at("surged.total") == 0
+    expect strict.int_at("appeared.total") == 2 and texts(strict, "appeared") == ["db timeout"]
+    expect compare_at_noon("&factor=1").status() == 400
+  })
+}
+
+test "doubling everything flags nothing" {
+  with_server(() => {
+    usual = traffic([("served page 1", 90), ("cache warm", 9), ("retry 1", 1)])
+    _ = ship(usual, at: before_noon)
+    _ = ship(usual + usual)
+    report = compare_at_noon("&factor=1.01")
+    for list in ["appeared", "vanished", "surged"] { expect report.int_at("{list}.total") == 0 }
+  })
+}
+
+test "when the logs stop, everything has vanished" {
+  with_server(() => {
+    _ = ship(["served page 1", "cache warm"], at: before_noon)
+    report = compare_at_noon()
+    expect report.int_at("lines_after") == 0 and report.int_at("vanished.total") == 2
+  })
+}

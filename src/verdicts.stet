@@ -1,0 +1,42 @@
+// Decides what has happened to one template between two periods.
+
+// The limit is far more lines than a disk can hold, and lets the products below fit in an i128.
+pub type Count = Int where 0 <= it <= 1_000_000_000_000_000
+
+// A template's lines in a period, out of all the lines in that period.
+pub data Share { count: Count, total: Count } where count <= total
+
+// How many times over a share has to grow, to be a surge.
+pub type Factor = Decimal(2) where 1 < it <= 1_000
+
+pub type Verdict = appeared | vanished | surged
+
+pub fn judge(before: Share, after: Share, factor: Factor) -> Verdict? {
+  claim never panics
+  claim (result == :appeared) == (before.count == 0 and after.count > 0)
+  claim (result == :vanished) == (before.count > 0 and after.count == 0)
+  claim (result == :surged)
+    == (before.count > 0
+      and after.count > 0
+      and 100 * after.count * before.total >= factor.units * before.count * after.total)
+
+  // Nobody is woken for a template whose share has held steady or fallen.
+  claim if after.count * before.total <= before.count * after.total { result != :surged }
+
+  if before.count == 0 {
+    return if after.count > 0 { :appeared } else { none }
+  }
+
+  if after.count == 0 { return :vanished }
+
+  // The shares are cross-multiplied, so that nothing is rounded.
+  share_after = i128(after.count) * before.total
+  share_before = i128(before.count) * after.total
+  if share_after * 100 >= share_before * factor.units { :surged } else { none }
+}
+
+// Doubling everything flags nothing, and nor does any other multiple, up or down.
+pub proof fn more_of_the_same_flags_nothing(few: Share, many: Share, times: Int, factor: Factor) {
+  require times >= 1, many.count == few.count * times, many.total == few.total * times
+  claim judge(few, many, factor) is none and judge(many, few, factor) is none
+}
