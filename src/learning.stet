@@ -1,6 +1,7 @@
 // Finds or makes the template for a line.
 import ./pattern { Pattern }
 import ./state { State, Template, TemplateId }
+import ./tally { Tally }
 
 // Returns a template that covers `line`, which is a line's narrowest pattern.
 pub fn learn(edit state: State, line: Pattern) -> TemplateId {
@@ -44,6 +45,7 @@ fn create(edit state: State, line: Pattern) -> TemplateId {
   id = state.last_template_id
   template = Template { pattern: line }
   state.versions.insert((id, template.version), line)
+  state.tallies.insert(id, List.filled(line.slots.size, Tally {}))
   state.templates.insert(id, template)
   id
 }

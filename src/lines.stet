@@ -40,6 +40,13 @@ fn save(edit state: State, id: TemplateId, batch: [Incoming], positions: [Size],
   template.count += positions.size
   state.templates.put(id, template)
   counts.add(edit state, id, positions.map(i => periods.minute_of(batch[i].at)))
+
+  var tallies = state.tallies_of(id)
+  for word, edit tally in tallies {
+    tally.add(positions.map(i => batch[i].split.words[word][..]))
+  }
+
+  state.tallies.put(id, tallies)
 }
 
 pub fn rebuild(state: State, line: Line) -> Split {

@@ -5,6 +5,7 @@ import server/store
 import ./packing { Packed }
 import ./pattern { Pattern }
 import ./periods { Minute, Step }
+import ./tally { Tally }
 
 // Lines and templates are each numbered from 1, in the order that they're made.
 pub type LineId = Int
@@ -37,6 +38,11 @@ pub type State {
   pub versions: store.Table<(TemplateId, Int), Pattern, store.OnDisk> = store.Table(),
   pub lines: store.Table<LineId, Line, store.OnDisk> = store.Table(),
   pub counts: store.Table<CountKey, Int, store.OnDisk, CountIndexes> = store.Table(),
+
+  // A tally for each word of a template. Fixed words have one too, ready for when they become
+  // blanks.
+  pub tallies: store.Table<TemplateId, List<Tally>, store.OnDisk> = store.Table(),
+
   pub last_template_id: TemplateId = 0,
   pub line_count: Int = 0,
 }
@@ -67,9 +73,14 @@ pub fn State.template(self, id: TemplateId) -> Template {
   @templates.get(id) else panic("a stored id names a template")
 }
 
+pub fn State.tallies_of(self, id: TemplateId) -> List<Tally> {
+  @tallies.get(id) else panic("a template has tallies")
+}
+
 pub State is saved_state.Stored {
   fn rules(before: State, after: State, edit tx: Tx) {
-    State { templates, versions, lines, counts, last_template_id: _, line_count } = after
+    State { templates, versions, lines, counts, tallies: _, last_template_id: _, line_count } =
+      after
 
     history_is_fixed = lines.all_old_rows(before.lines, _ => false)
       and versions.all_old_rows(before.versions, _ => false)

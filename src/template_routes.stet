@@ -13,6 +13,7 @@ import ./state { database, Template, TemplateId }
 pub fn add_routes(edit router: http.Router<Text>) {
   router.read("GET /templates", list)
   router.read("GET /templates/:id", show)
+  router.read("GET /templates/:id/values", show_values)
   router.read("GET /templates/:id/counts", show_counts)
 }
 
@@ -50,6 +51,26 @@ fn list(_: Reader, request: Request, paging: Paging) -> Templates {
 
 fn show(_: Reader, request: Request, id: TemplateId) -> TemplateView {
   database.read(request, state => view(id, error.found(state.templates.get(id))))
+}
+
+data ValueView is Json { value: Text, count: Int }
+
+// A value's true count may be up to `undercount` more than is shown.
+data BlankView is Json { common: List<ValueView>, undercount: Int }
+data Blanks is Json { template: TemplateId, text: Text, blanks: List<BlankView> }
+
+fn show_values(_: Reader, request: Request, id: TemplateId) -> Blanks {
+  database.read(request, state => {
+    pattern = error.found(state.templates.get(id)).pattern
+    var blanks = List<BlankView>()
+    for word, tally in state.tallies_of(id) {
+      if not pattern.slots[word].is_blank() { continue }
+      common = tally.ranked().map(((value, count)) => ValueView { value, count })
+      blanks.push(BlankView { common, undercount: tally.slack })
+    }
+
+    Blanks { template: id, text: pattern.text(), blanks }
+  })
 }
 
 const max_buckets = 20_000

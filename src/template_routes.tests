@@ -51,3 +51,17 @@ test "a period that the counts can't answer exactly is refused" {
     }
   })
 }
+
+test "a blank's common values include those from before it was a blank" {
+  with_server(() => {
+    _ = ship(["user ann got 200", "user ann got 404"])
+    _ = ship(["user bo got 404"])
+    values = engineer().get("/templates/1/values")
+    expect values.text_at("text") == "user <*> got <#>" and values.int_at("blanks.size") == 2
+    expect values.json_at("blanks.0.common")
+      == `[{"value":"ann","count":2},{"value":"bo","count":1}]`
+    expect values.json_at("blanks.1.common")
+      == `[{"value":"404","count":2},{"value":"200","count":1}]`
+    expect values.int_at("blanks.1.undercount") == 0
+  })
+}
