@@ -52,3 +52,5 @@ pub Shipper is verbs.Caller<Text> {
 
 // An engineer or a maintainer.
 pub type Reader = verbs.HasRole<Text, engineer_role>
+
+pub type Maintainer = verbs.HasRole<Text, maintainer_role>

@@ -32,6 +32,7 @@ fn choose(templates: [(TemplateId, Template)], line: Pattern) -> Choice {
 
 // Returns none if the template may not widen to take the line.
 fn widened_for(template: Template, line: Pattern) -> Pattern? {
+  if template.is_pinned { return none }
   wide = try template.pattern.widened(line)
   if wide.is_specific() { wide } else { none }
 }

@@ -26,7 +26,7 @@ fn main() {
   host = settings.host("HOST") else "127.0.0.1"
   port = settings.port("PORT") else 8080
   tokens = access.tokens_from_settings()
-  http_config = http.Config { max_body: 65_536 }
+  http_config = http.Config { max_body: 65_536, logged_params: ["id"] }
 
   // A shipper uses a key for each batch, and the default would allow it only about one a second.
   store_options = saved_state.Options { max_idempotency_keys_per_caller: 10_000_000 }

@@ -14,6 +14,7 @@ pub type TemplateId = Int
 pub data Template {
   pattern: Pattern,
   version: Int = 1,  // It goes up each time that the pattern widens.
+  is_pinned: Bool = false,
   count: Int = 0,
   seen: Seen? = none,  // It's none only until the batch that made the template has been counted.
 }
@@ -92,6 +93,13 @@ pub State is saved_state.Stored {
     })
 
     tx.guard_rule("a template's pattern is saved under its version", is_versioned)
+
+    keeps_pins = templates.all_changes(before.templates, (_, was, now) => {
+      earlier = was else return true
+      not earlier.is_pinned or now?.pattern == earlier.pattern
+    })
+
+    tx.guard_rule("a pinned template keeps its pattern", keeps_pins)
 
     added = i128(line_count) - i128(before.line_count)
     adds_up = lines.total_change(before.lines, _ => 1) == added

@@ -1,10 +1,10 @@
-// The routes for looking at templates.
+// The routes for looking at templates, and for maintaining them.
 import error
 import json { Json }
 import time
-import server/http { Request }
+import server/http { Request, Response }
 import server/verbs { Verbs }
-import ./access { Reader }
+import ./access { Maintainer, Reader }
 import ./counts
 import ./inputs { PageSize }
 import ./periods { Step }
@@ -15,12 +15,15 @@ pub fn add_routes(edit router: http.Router<Text>) {
   router.read("GET /templates/:id", show)
   router.read("GET /templates/:id/values", show_values)
   router.read("GET /templates/:id/counts", show_counts)
+  router.write("PUT /templates/:id/pin", pin)
+  router.write("DELETE /templates/:id/pin", unpin)
 }
 
 data TemplateView is Json {
   id: TemplateId,
   text: Text,
   version: Int,
+  pinned: Bool,
   count: Int,
   first_seen: time.Timestamp?,
   last_seen: time.Timestamp?,
@@ -31,6 +34,7 @@ fn view(id: TemplateId, template: Template) -> TemplateView {
     id,
     text: template.pattern.text(),
     version: template.version,
+    pinned: template.is_pinned,
     count: template.count,
     first_seen: template.seen?.first,
     last_seen: template.seen?.last,
@@ -51,6 +55,23 @@ fn list(_: Reader, request: Request, paging: Paging) -> Templates {
 
 fn show(_: Reader, request: Request, id: TemplateId) -> TemplateView {
   database.read(request, state => view(id, error.found(state.templates.get(id))))
+}
+
+fn pin(maintainer: Maintainer, request: Request, id: TemplateId) -> Response {
+  set_pin(maintainer, request, id, is_pinned: true)
+}
+
+fn unpin(maintainer: Maintainer, request: Request, id: TemplateId) -> Response {
+  set_pin(maintainer, request, id, is_pinned: false)
+}
+
+fn set_pin(maintainer: Maintainer, request: Request, id: TemplateId, is_pinned: Bool) -> Response {
+  database.write(request, maintainer.caller, (state, _) => {
+    var template = error.found(state.templates.get(id))
+    template.is_pinned = is_pinned
+    state.templates.put(id, template)
+    http.json_of(200, view(id, template))
+  })
 }
 
 data ValueView is Json { value: Text, count: Int }

@@ -1,5 +1,5 @@
-import server/scenarios
-import ./scenes { engineer, ship, with_server }
+import server/scenarios { power_loss, start }
+import ./scenes { engineer, maintainer, ship, with_server }
 
 with scenarios
 
@@ -63,5 +63,33 @@ test "a blank's common values include those from before it was a blank" {
     expect values.json_at("blanks.1.common")
       == `[{"value":"404","count":2},{"value":"200","count":1}]`
     expect values.int_at("blanks.1.undercount") == 0
+  })
+}
+
+test "a pinned template keeps its own lines, and doesn't widen for others" {
+  with_server(() => {
+    _ = ship(["cache for shard 1 is warm"])
+    expect maintainer().put("/templates/1/pin", "").json_at("pinned") == "true"
+    power_loss()
+    start([])
+
+    // The second template grows to cover the first, but doesn't take its lines.
+    for state in ["cold", "empty"] {
+      expect ship(["cache for shard 2 is {state}"]).int_at("lines.0.template") == 2
+    }
+
+    expect ship(["cache for shard 3 is warm"]).int_at("lines.0.template") == 1
+    expect engineer().get("/templates/1").text_at("text") == "cache for shard <#> is warm"
+    expect engineer().get("/templates/2").text_at("text") == "cache for shard <#> is <*>"
+    expect maintainer().put("/templates/3/pin", "").status() == 404
+  })
+}
+
+test "a template widens again once its pin is taken off" {
+  with_server(() => {
+    _ = ship(["user ann logged in"])
+    _ = maintainer().put("/templates/1/pin", "")
+    expect maintainer().delete("/templates/1/pin").json_at("pinned") == "false"
+    expect ship(["user bo logged in"]).int_at("lines.0.template") == 1
   })
 }

@@ -1,0 +1,67 @@
+// Each test breaks a rule in `State.rules` on purpose. The routes never do, so nothing else would
+// notice if a rule were weakened.
+import ./lines
+import ./words
+
+fn add_line(edit state: State, text: Str) {
+  _ = lines.add(edit state, [
+    lines.Incoming { at: time.Timestamp.from_nanos(0), split: words.split(text) },
+  ])
+}
+
+// Returns the rule that the edit breaks. Of the two templates before it, the first is pinned.
+fn broken_by(make_edit: fn(edit State)) -> Text? {
+  var before = State {}
+  for text in ["user ann left", "disk 1 full"] { add_line(edit before, text) }
+  _ = before.templates.update(1, template => { template.is_pinned = true })
+  var after = copy before, tx = saved_state.fake_tx("", Moment.epoch())
+  make_edit(edit after)
+  saved_state.run_rules(before, after, edit tx)
+  tx.broken_rule.map(rule => "{rule.text()}")
+}
+
+fn rewrite(edit state: State, id: TemplateId, slot: pattern.Slot) {
+  var template = state.template(id)
+  template.pattern.slots[1] = slot
+  template.version += 1
+  state.versions.insert((id, template.version), template.pattern)
+  state.templates.put(id, template)
+}
+
+test "adding a line and widening an unpinned template break no rule" {
+  expect broken_by(state => add_line(edit state, "user bo left")) is none
+  expect broken_by(state => rewrite(edit state, 2, :value)) is none
+}
+
+test "a saved line and its pattern never change" {
+  rule = "a saved line and its pattern never change"
+  expect broken_by(state => {
+    _ = state.lines.update(2, line => line.packed.values.clear())
+  }) == rule
+
+  expect broken_by(state => state.versions.remove((1, 1))) == rule
+}
+
+test "a template's pattern is saved under its version" {
+  broken = broken_by(state => {
+    _ = state.templates.update(2, it => { it.pattern.slots[1] = :value })
+  })
+
+  expect broken == "a template's pattern is saved under its version"
+}
+
+test "a pinned template keeps its pattern" {
+  rule = "a pinned template keeps its pattern"
+  expect broken_by(state => rewrite(edit state, 1, :value)) == rule
+  expect broken_by(state => state.templates.remove(1)) == rule
+}
+
+test "the counts add up to the lines" {
+  rule = "the counts add up to the lines"
+  expect broken_by(state => {
+    _ = state.templates.update(2, it => { it.count = 0 })
+  }) == rule
+
+  expect broken_by(state => state.counts.remove((60, 0, 2))) == rule
+  expect broken_by(state => { state.line_count += 1 }) == rule
+}
