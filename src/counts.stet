@@ -17,19 +17,21 @@ pub fn add(edit state: State, id: TemplateId, minutes: [Minute]) {
 // The template's count in each bucket that starts in the period. Empty buckets are left out.
 pub fn series(state: State, id: TemplateId, step: Step, period: Period) -> Map<Minute, Int> {
   var buckets = Map<Minute, Int>()
-  rows = state.counts
-    .all_by(it => it.template)
-    .from((id, step.minutes, period.from))
-    .before((id, step.minutes, period.to))
-  for row in rows {
-    (_, bucket, _) = row.key()
-    buckets.get_or_insert(bucket, 0) += row.value()
+  for saved_id in state.ids_of(id) {
+    rows = state.counts
+      .all_by(it => it.template)
+      .from((saved_id, step.minutes, period.from))
+      .before((saved_id, step.minutes, period.to))
+    for row in rows {
+      (_, bucket, _) = row.key()
+      buckets.get_or_insert(bucket, 0) += row.value()
+    }
   }
 
   buckets
 }
 
-// The count of each template that has lines in the period.
+// The count of each current template that has lines in the period.
 pub fn by_template(state: State, period: Period) -> Map<TemplateId, Int> {
   var totals = Map<TemplateId, Int>()
   for span in period.spans() {
@@ -38,7 +40,7 @@ pub fn by_template(state: State, period: Period) -> Map<TemplateId, Int> {
         .from((length, span.period.from))
         .before((length, span.period.to)) {
       (_, _, id) = row.key()
-      totals.get_or_insert(id, 0) += row.value()
+      totals.get_or_insert(state.current_id(id), 0) += row.value()
     }
   }
 

@@ -1,9 +1,17 @@
-// What several routes read from a query.
+// What several routes read from a request.
 import error
 import time
 import ./periods { Minute, Period, Step }
+import ./state { State, TemplateId }
 
 pub type PageSize = Int where 1 <= it <= 200
+
+// The current id of the template that a caller names, by any id that it has ever had.
+pub fn template_id(state: State, given: TemplateId) -> TemplateId {
+  id = state.current_id(given)
+  if not state.templates.has(id) { fail error.not_found() }
+  id
+}
 
 // Counts are kept in whole steps. Rounding a period to fit would give an answer to another
 // question, so one that doesn't fit is refused. The names are those of the query's fields.

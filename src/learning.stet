@@ -8,7 +8,7 @@ pub fn learn(edit state: State, line: Pattern) -> TemplateId {
   match choose(candidates(state, line), line) {
     :keep(id) => id
     :widen(id, wide) => {
-      widen(edit state, id, wide)
+      state.widen(id, wide)
       id
     }
     :create => create(edit state, line)
@@ -49,12 +49,4 @@ fn create(edit state: State, line: Pattern) -> TemplateId {
   state.tallies.insert(id, List.filled(line.slots.size, Tally {}))
   state.templates.insert(id, template)
   id
-}
-
-fn widen(edit state: State, id: TemplateId, wide: Pattern) {
-  var template = state.template(id)
-  template.pattern = wide
-  template.version += 1
-  state.versions.insert((id, template.version), wide)
-  state.templates.put(id, template)
 }

@@ -47,7 +47,7 @@ data LineView is Json {
 
 fn view(state: State, id: LineId, line: Line) -> LineView {
   split = lines.rebuild(state, line)
-  template = line.template
+  template = state.current_id(line.template)
   LineView {
     id,
     at: line.at,

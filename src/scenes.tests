@@ -38,3 +38,7 @@ pub fn compare_at_noon(options: Str = "") -> Reply {
   before = "before_from=2027-03-01T11:00:00Z&before_to={noon}"
   engineer().get("/compare?{before}&after_from={noon}&after_to=2027-03-01T13:00:00Z{options}")
 }
+
+pub fn merge_templates(source: Int, target: Int) -> Reply {
+  maintainer().post("/templates/{source}/merge", json.object().put("into", target).finish())
+}

@@ -36,6 +36,10 @@ pub data Line { at: time.Timestamp, template: TemplateId, version: Int, packed: 
 // Tables that grow with the traffic are on disk.
 pub type State {
   pub templates: store.Table<TemplateId, Template, store.InMemory, TemplateIndexes> = store.Table(),
+
+  // Each id that has been merged away, and the current template that it now stands for.
+  pub merged: store.Table<TemplateId, TemplateId, store.InMemory, MergedIndexes> = store.Table(),
+
   pub versions: store.Table<(TemplateId, Int), Pattern, store.OnDisk> = store.Table(),
   pub lines: store.Table<LineId, Line, store.OnDisk> = store.Table(),
   pub counts: store.Table<CountKey, Int, store.OnDisk, CountIndexes> = store.Table(),
@@ -60,6 +64,12 @@ TemplateIndexes is store.Indexes<TemplateId, Template> {
   }
 }
 
+pub data MergedIndexes { target: store.Index<TemplateId> }
+
+MergedIndexes is store.Indexes<TemplateId, TemplateId> {
+  fn add_keys(edit self, _id: TemplateId, target: TemplateId) { @target.add(target) }
+}
+
 pub data CountIndexes { template: store.Index<(TemplateId, Int, Minute)> }
 
 CountIndexes is store.Indexes<CountKey, Int> {
@@ -68,6 +78,17 @@ CountIndexes is store.Indexes<CountKey, Int> {
     @template.add((id, length, start))
   }
 }
+
+// The id that a template goes by now, which is another's once it has been merged.
+pub fn State.current_id(self, id: TemplateId) -> TemplateId { @merged.get(id) else id }
+
+// The ids that have been merged into a current template, in order.
+pub fn State.old_ids(self, id: TemplateId) -> List<TemplateId> {
+  @merged.all_with_key(it => it.target, id).keys()
+}
+
+// Every id that a current template's lines and counts may be saved under.
+pub fn State.ids_of(self, id: TemplateId) -> List<TemplateId> { [id] + @old_ids(id) }
 
 // For an id that came from the stored data, and not from a caller.
 pub fn State.template(self, id: TemplateId) -> Template {
@@ -78,10 +99,26 @@ pub fn State.tallies_of(self, id: TemplateId) -> List<Tally> {
   @tallies.get(id) else panic("a template has tallies")
 }
 
+pub fn State.widen(edit self, id: TemplateId, wide: Pattern) {
+  var template = @template(id)
+  template.pattern = wide
+  template.version += 1
+  @versions.insert((id, template.version), wide)
+  @templates.put(id, template)
+}
+
 pub State is saved_state.Stored {
   fn rules(before: State, after: State, edit tx: Tx) {
-    State { templates, versions, lines, counts, tallies: _, last_template_id: _, line_count } =
-      after
+    State {
+      templates,
+      merged,
+      versions,
+      lines,
+      counts,
+      tallies: _,
+      last_template_id: _,
+      line_count,
+    } = after
 
     history_is_fixed = lines.all_old_rows(before.lines, _ => false)
       and versions.all_old_rows(before.versions, _ => false)
@@ -100,6 +137,24 @@ pub State is saved_state.Stored {
     })
 
     tx.guard_rule("a pinned template keeps its pattern", keeps_pins)
+
+    keeps_ids = templates.all_changes(before.templates, (id, was, now) => {
+      was is none
+        or now is not none
+        or (merged.has(id) and merged.count_by(it => it.target, id) == 0)
+    })
+      and merged.all_changes(before.merged, (id, _, now) => {
+        now is some(target) and templates.has(target) and not templates.has(id)
+      })
+
+    tx.guard_rule("every id leads to a template", keeps_ids)
+
+    only_widens = templates.all_changes(before.templates, (id, was, _) => {
+      earlier = was else return true
+      templates.get(after.current_id(id)) is some(now) and now.pattern.covers(earlier.pattern)
+    })
+
+    tx.guard_rule("a template still covers its old lines", only_widens)
 
     added = i128(line_count) - i128(before.line_count)
     adds_up = lines.total_change(before.lines, _ => 1) == added

@@ -65,3 +65,15 @@ test "the counts add up to the lines" {
   expect broken_by(state => state.counts.remove((60, 0, 2))) == rule
   expect broken_by(state => { state.line_count += 1 }) == rule
 }
+
+test "every id leads to a template" {
+  rule = "every id leads to a template"
+  expect broken_by(state => state.templates.remove(2)) == rule
+  expect broken_by(state => state.merged.put(3, 9)) == rule
+  expect broken_by(state => state.merged.put(2, 1)) == rule
+}
+
+test "a template still covers its old lines" {
+  expect broken_by(state => rewrite(edit state, 2, :word("one")))
+    == "a template still covers its old lines"
+}

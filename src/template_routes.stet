@@ -7,8 +7,9 @@ import server/verbs { Verbs }
 import ./access { Maintainer, Reader }
 import ./counts
 import ./inputs { PageSize }
+import ./merging
 import ./periods { Step }
-import ./state { database, Template, TemplateId }
+import ./state { database, State, TemplateId }
 
 pub fn add_routes(edit router: http.Router<Text>) {
   router.read("GET /templates", list)
@@ -17,10 +18,12 @@ pub fn add_routes(edit router: http.Router<Text>) {
   router.read("GET /templates/:id/counts", show_counts)
   router.write("PUT /templates/:id/pin", pin)
   router.write("DELETE /templates/:id/pin", unpin)
+  router.write("POST /templates/:id/merge", merge)
 }
 
 data TemplateView is Json {
   id: TemplateId,
+  old_ids: List<TemplateId>,
   text: Text,
   version: Int,
   pinned: Bool,
@@ -29,9 +32,11 @@ data TemplateView is Json {
   last_seen: time.Timestamp?,
 }
 
-fn view(id: TemplateId, template: Template) -> TemplateView {
+fn view(state: State, id: TemplateId) -> TemplateView {
+  template = state.template(id)
   TemplateView {
     id,
+    old_ids: state.old_ids(id),
     text: template.pattern.text(),
     version: template.version,
     pinned: template.is_pinned,
@@ -47,14 +52,13 @@ Templates is Json { writes_null = true }
 
 fn list(_: Reader, request: Request, paging: Paging) -> Templates {
   database.read(request, state => {
-    page = state.templates.all()
-      .page(paging.cursor, paging.limit, (id, template) => some(view(id, template)))
+    page = state.templates.all().page(paging.cursor, paging.limit, (id, _) => some(view(state, id)))
     Templates { templates: page.items, next: page.next }
   })
 }
 
 fn show(_: Reader, request: Request, id: TemplateId) -> TemplateView {
-  database.read(request, state => view(id, error.found(state.templates.get(id))))
+  database.read(request, state => view(state, inputs.template_id(state, id)))
 }
 
 fn pin(maintainer: Maintainer, request: Request, id: TemplateId) -> Response {
@@ -67,10 +71,36 @@ fn unpin(maintainer: Maintainer, request: Request, id: TemplateId) -> Response {
 
 fn set_pin(maintainer: Maintainer, request: Request, id: TemplateId, is_pinned: Bool) -> Response {
   database.write(request, maintainer.caller, (state, _) => {
-    var template = error.found(state.templates.get(id))
-    template.is_pinned = is_pinned
-    state.templates.put(id, template)
-    http.json_of(200, view(id, template))
+    current = inputs.template_id(state, id)
+    _ = state.templates.update(current, template => { template.is_pinned = is_pinned })
+    http.json_of(200, view(state, current))
+  })
+}
+
+data MergeWanted is Json { into: TemplateId }
+
+// Two ids that already stand for one template are left alone, so a merge is safe to repeat.
+fn merge(
+  maintainer: Maintainer,
+  request: Request,
+  id: TemplateId,
+  wanted: MergeWanted,
+) -> Response {
+  database.write(request, maintainer.caller, (state, _) => {
+    (source, target) = (inputs.template_id(state, id), inputs.template_id(state, wanted.into))
+    if source != target {
+      merging.merge(edit state, source, target) catch refusal {
+        fail match refusal {
+          :different_lengths => error.conflict(
+            "The templates have different numbers of words.",
+            code: "different_lengths",
+          )
+          :pinned => error.conflict("That would change a pinned template.", code: "pinned")
+        }
+      }
+    }
+
+    http.json_of(200, view(state, target))
   })
 }
 
@@ -82,15 +112,16 @@ data Blanks is Json { template: TemplateId, text: Text, blanks: List<BlankView> 
 
 fn show_values(_: Reader, request: Request, id: TemplateId) -> Blanks {
   database.read(request, state => {
-    pattern = error.found(state.templates.get(id)).pattern
+    current = inputs.template_id(state, id)
+    pattern = state.template(current).pattern
     var blanks = List<BlankView>()
-    for word, tally in state.tallies_of(id) {
+    for word, tally in state.tallies_of(current) {
       if not pattern.slots[word].is_blank() { continue }
       common = tally.ranked().map(((value, count)) => ValueView { value, count })
       blanks.push(BlankView { common, undercount: tally.slack })
     }
 
-    Blanks { template: id, text: pattern.text(), blanks }
+    Blanks { template: current, text: pattern.text(), blanks }
   })
 }
 
@@ -109,10 +140,10 @@ fn show_counts(_: Reader, request: Request, id: TemplateId, wanted: SeriesWanted
   }
 
   database.read(request, state => {
-    if not state.templates.has(id) { fail error.not_found() }
-    found = counts.series(state, id, step, period)
+    current = inputs.template_id(state, id)
+    found = counts.series(state, current, step, period)
     Series {
-      template: id,
+      template: current,
       counts: List.filled_by(size, i => {
         start = period.from + i * step.minutes
         Bucket { at: periods.start_of(start), count: found.get(start) else 0 }

@@ -1,0 +1,30 @@
+// Merges one template into another. Its lines and counts stay saved under its old id, and reads
+// follow that to the survivor, so a merge is as quick after a billion lines as after ten.
+import ./state { State, TemplateId }
+
+pub type Refusal = different_lengths | pinned
+
+// Both ids have to be those of current templates. The target widens as far as it needs to.
+pub fn merge(edit state: State, source_id: TemplateId, target_id: TemplateId) {
+  require source_id != target_id
+
+  source = state.template(source_id)
+  var target = state.template(target_id)
+  wide = target.pattern.widened(source.pattern) else fail Refusal.different_lengths
+
+  // A pinned source is refused too, since its id would then stand for a more general template.
+  if source.is_pinned or (target.is_pinned and wide != target.pattern) { fail Refusal.pinned }
+
+  target.count += source.count
+  if source.seen is some(seen) { target.include(seen) }
+  state.templates.put(target_id, target)
+  state.templates.remove(source_id)
+  if wide != target.pattern { state.widen(target_id, wide) }
+
+  for id in state.ids_of(source_id) { state.merged.put(id, target_id) }
+
+  var tallies = state.tallies_of(target_id)
+  for word, tally in state.tallies_of(source_id) { tallies[word].merge(tally) }
+  state.tallies.put(target_id, tallies)
+  state.tallies.remove(source_id)
+}

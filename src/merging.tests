@@ -1,0 +1,62 @@
+import server/scenarios { power_loss, start }
+import ./scenes { compare_at_noon, engineer, maintainer, merge_templates, ship, with_server }
+
+with scenarios
+
+test "a chain of merges keeps every count, id, value and line" {
+  with_server(() => {
+    _ = ship(["link up", "link up"], at: "2027-03-01T11:00:00Z")
+    _ = ship(["link  down", "link failed"])
+    expect compare_at_noon().int_at("appeared.total") == 2
+    expect merge_templates(1, 2).text_at("text") == "link  <*>"
+    expect merge_templates(1, 3).int_at("id") == 3
+    expect merge_templates(2, 3).int_at("count") == 4
+    power_loss()
+    start([])
+
+    expect engineer().get("/templates").int_at("templates.size") == 1
+    for i, text in ["link up", "link up", "link  down", "link failed"] {
+      line = engineer().get("/lines/{i + 1}")
+      expect line.text_at("text") == text and line.int_at("template") == 3
+    }
+
+    for id in 1..=3 {
+      template = engineer().get("/templates/{id}")
+      expect template.int_at("id") == 3 and template.json_at("old_ids") == "[1,2]"
+      expect template.text_at("first_seen") == "2027-03-01T11:00:00Z"
+      expect engineer().get("/templates/{id}/values").json_at("blanks.0.common.0")
+        == `{"value":"up","count":2}`
+      days = engineer()
+        .get("/templates/{id}/counts?from=2027-03-01T00:00:00Z&to=2027-03-02T00:00:00Z&step=day")
+      expect days.int_at("counts.0.count") == 4
+    }
+
+    report = compare_at_noon()
+    expect report.int_at("appeared.total") == 0 and report.int_at("vanished.total") == 0
+    expect ship(["link failed"]).int_at("lines.0.template") == 3
+  })
+}
+
+test "a merge never changes a pinned template" {
+  with_server(() => {
+    _ = ship(["link up", "link down", "link slow"])
+    _ = maintainer().put("/templates/1/pin", "")
+    expect merge_templates(1, 2).text_at("error") == "pinned"
+    expect merge_templates(2, 1).text_at("error") == "pinned"
+
+    // A pinned template can take in one that it already covers. An old id pins its survivor.
+    _ = merge_templates(2, 3)
+    expect maintainer().put("/templates/2/pin", "").int_at("id") == 3
+    _ = maintainer().delete("/templates/1/pin")
+    expect merge_templates(1, 3).int_at("count") == 3
+  })
+}
+
+test "a merge needs two templates of one length" {
+  with_server(() => {
+    _ = ship(["link up", "link is up"])
+    expect merge_templates(1, 2).status() == 409
+    expect merge_templates(1, 9).status() == 404 and merge_templates(9, 1).status() == 404
+    expect merge_templates(1, 1).int_at("count") == 1
+  })
+}
