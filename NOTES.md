@@ -5,8 +5,8 @@
   When the disk is full, new batches are refused.
 - **Is a pin forever?** The spec says "never". Here a maintainer can take a pin off again, so that a
   mistaken one can be undone. Nothing else lifts it.
-- **Who merges?** The spec doesn't say. The service merges a template into one that has grown to
-  cover it, and a maintainer can merge two by hand. A merge can't be undone.
+- **Who merges?** The spec doesn't say. A merge can't be undone, so only a maintainer makes one. The
+  service has no need to, since a line joins any unpinned template that's close enough to it.
 - **Is there one stream of logs, or one for each application?** There is one. Every shipper feeds the
   same templates and the same traffic total, and every engineer can read every line.
 

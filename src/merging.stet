@@ -28,3 +28,16 @@ pub fn merge(edit state: State, source_id: TemplateId, target_id: TemplateId) {
   state.tallies.put(target_id, tallies)
   state.tallies.remove(source_id)
 }
+
+// Merges in every unpinned template that the target covers. A short message whose words vary a lot
+// may have been learned as hundreds of them.
+pub fn merge_covered(edit state: State, target_id: TemplateId) {
+  wide = state.template(target_id).pattern
+  for id in state.templates.all_with_key(it => it.length, wide.slots.size).keys() {
+    other = state.template(id)
+    if id == target_id or other.is_pinned or not wide.covers(other.pattern) { continue }
+    merge(edit state, id, target_id) catch _ {
+      panic("a covered template that isn't pinned can be merged")
+    }
+  }
+}

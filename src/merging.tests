@@ -60,3 +60,13 @@ test "a merge needs two templates of one length" {
     expect merge_templates(1, 1).int_at("count") == 1
   })
 }
+
+test "a merge takes in the other templates that it covers only if it's asked to" {
+  with_server(() => {
+    _ = ship(["hi ann", "hi bo", "hi cy", "hi di", "hi failed", "bye ann"])
+    _ = maintainer().put("/templates/4/pin", "")
+    expect merge_templates(2, 1).json_at("old_ids") == "[2]"
+    swept = maintainer().post("/templates/2/merge", `{"into":1,"and_covered":true}`)
+    expect swept.json_at("old_ids") == "[2,3]" and swept.int_at("count") == 3
+  })
+}

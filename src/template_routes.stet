@@ -77,7 +77,7 @@ fn set_pin(maintainer: Maintainer, request: Request, id: TemplateId, is_pinned: 
   })
 }
 
-data MergeWanted is Json { into: TemplateId }
+data MergeWanted is Json { into: TemplateId, and_covered: Bool = false }
 
 // Two ids that already stand for one template are left alone, so a merge is safe to repeat.
 fn merge(
@@ -100,6 +100,7 @@ fn merge(
       }
     }
 
+    if wanted.and_covered { merging.merge_covered(edit state, target) }
     http.json_of(200, view(state, target))
   })
 }
