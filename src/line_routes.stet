@@ -5,6 +5,7 @@ import time
 import server/http { Created, Reply, Request, Response }
 import server/verbs { Verbs }
 import ./access { Reader, Shipper }
+import ./inputs { PageSize }
 import ./lines
 import ./state { database, Line, LineId, State, TemplateId }
 import ./words
@@ -12,6 +13,7 @@ import ./words
 pub fn add_routes(edit router: http.Router<Text>) {
   router.with(http.Options { max_body: 1 << 20 }, group => group.write("POST /lines", add_lines))
   router.read("GET /lines/:id", show_line)
+  router.read("GET /templates/:id/lines", list_lines)
 }
 
 type LineText = Text where it.size <= 65_536
@@ -59,4 +61,30 @@ fn view(state: State, id: LineId, line: Line) -> LineView {
 
 fn show_line(_: Reader, request: Request, id: LineId) -> LineView {
   database.read(request, state => view(state, id, error.found(state.lines.get(id))))
+}
+
+// `cursor` is the id of the last line on the page before, so it stays good across a merge.
+data LinesWanted is http.Query { from: time.Timestamp?, cursor: LineId?, limit: PageSize = 50 }
+
+data Lines { lines: List<LineView>, next: LineId? }
+Lines is Json { writes_null = true }
+
+fn list_lines(_: Reader, request: Request, id: TemplateId, wanted: LinesWanted) -> Lines {
+  database.read(request, state => {
+    current = inputs.template_id(state, id)
+    ids = lines.ids_after(state, current, start_of_page(state, wanted), wanted.limit + 1)
+    page = state.lines.get_all(ids.first_items(wanted.limit))
+    Lines {
+      lines: page.map(((line_id, line)) => view(state, line_id, line)),
+      next: if ids.size > wanted.limit { ids[wanted.limit - 1] } else { none },
+    }
+  })
+}
+
+const before_any_timestamp = Moment.from_seconds(-100_000_000_000)
+
+fn start_of_page(state: State, wanted: LinesWanted) -> lines.Position {
+  id = wanted.cursor else return (wanted.from?.moment() else before_any_timestamp, 0)
+  last = error.check_field("cursor", state.lines.get(id), "must be a line's id")
+  (last.at.moment(), id)
 }

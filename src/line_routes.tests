@@ -1,5 +1,5 @@
 import server/scenarios { anonymous, power_loss, start }
-import ./scenes { batch, engineer, maintainer, ship, shipper, with_server }
+import ./scenes { batch, engineer, maintainer, merge_templates, ship, shipper, with_server }
 
 with scenarios
 
@@ -52,5 +52,29 @@ test "a line comes back exactly, even after its template has widened" {
     expect engineer().get("/lines/1").json_at("values") == `["ann","€5"]`
     expect engineer().get("/lines/1").text_at("at") == "2027-03-01T12:00:00.123456789Z"
     expect engineer().get("/lines/4").status() == 404
+  })
+}
+
+fn listed(query: Str) -> (List<Int>, Text) {
+  page = engineer().get("/templates/1/lines?{query}")
+  (
+    List.filled_by(page.int_at("lines.size"), i => page.int_at("lines.{i}.id")),
+    page.json_at("next"),
+  )
+}
+
+test "a template's lines are listed in time order, with those that were merged into it" {
+  with_server(() => {
+    _ = ship(["link up", "link down", "link up", "something else entirely"])
+    _ = ship(["link down"], at: "0000-01-01T00:00:00Z")
+    _ = ship(["link up"], at: "9999-12-31T23:59:59Z")
+    expect listed("") == ([1, 3, 6], "null")
+
+    _ = merge_templates(1, 2)
+    expect listed("limit=3") == ([5, 1, 2], "2")
+    expect listed("limit=2&cursor=2") == ([3, 6], "null")
+    expect listed("from=2027-03-01T12:00:00Z") == ([1, 2, 3, 6], "null")
+    expect engineer().get("/templates/1/lines").text_at("lines.0.text") == "link down"
+    expect engineer().get("/templates/1/lines?cursor=7").status() == 400
   })
 }

@@ -59,3 +59,19 @@ pub fn rebuild(state: State, line: Line) -> Split {
 pub fn values_in(state: State, id: TemplateId, split: Split) -> List<Text> {
   packing.pack(state.template(id).pattern, split)?.values else panic("a template only widens")
 }
+
+// A place in the order that lines are listed in: by timestamp, and then by arrival.
+pub type Position = (Moment, LineId)
+
+// The ids of a current template's first `limit` lines after `start`.
+pub fn ids_after(state: State, id: TemplateId, start: Position, limit: Int) -> List<LineId> {
+  var found = List<Position>()
+  for saved_id in state.ids_of(id) {
+    rows = state.lines.all_by(it => it.template).under(saved_id).after((saved_id, start.0, start.1))
+    for row in rows.limit(limit) { found.push((row.value().at.moment(), row.key())) }
+    found.sort()
+    found.truncate(limit)
+  }
+
+  found.map(((_, line_id)) => line_id)
+}

@@ -41,7 +41,7 @@ pub type State {
   pub merged: store.Table<TemplateId, TemplateId, store.InMemory, MergedIndexes> = store.Table(),
 
   pub versions: store.Table<(TemplateId, Int), Pattern, store.OnDisk> = store.Table(),
-  pub lines: store.Table<LineId, Line, store.OnDisk> = store.Table(),
+  pub lines: store.Table<LineId, Line, store.OnDisk, LineIndexes> = store.Table(),
   pub counts: store.Table<CountKey, Int, store.OnDisk, CountIndexes> = store.Table(),
 
   // A tally for each word of a template. Fixed words have one too, ready for when they become
@@ -68,6 +68,14 @@ pub data MergedIndexes { target: store.Index<TemplateId> }
 
 MergedIndexes is store.Indexes<TemplateId, TemplateId> {
   fn add_keys(edit self, _id: TemplateId, target: TemplateId) { @target.add(target) }
+}
+
+pub data LineIndexes { template: store.Index<(TemplateId, Moment, LineId)> }
+
+LineIndexes is store.Indexes<LineId, Line> {
+  fn add_keys(edit self, id: LineId, line: Line) {
+    @template.add((line.template, line.at.moment(), id))
+  }
 }
 
 pub data CountIndexes { template: store.Index<(TemplateId, Int, Minute)> }
