@@ -1,44 +1,67 @@
 // Finds or makes the template for a line.
 import ./pattern { Pattern }
-import ./state { State, Template, TemplateId }
+import ./state { State, Template, TemplateId, word_keys }
 import ./tally { Tally }
 
 // Returns a template that covers `line`, which is a line's narrowest pattern.
 pub fn learn(edit state: State, line: Pattern) -> TemplateId {
-  match choose(candidates(state, line), line) {
-    :keep(id) => id
-    :widen(id, wide) => {
-      state.widen(id, wide)
-      id
+  var best: Offer? = none
+  for id in candidates(state, line) {
+    offer = state.templates.read(id, template => offer_from(id, template, line))
+      else panic("it's in an index")
+    if offer is some(found) and (best is none or (best is some(rival) and found < rival)) {
+      best = found
     }
-    :create => create(edit state, line)
-  }
-}
-
-type Choice = keep(TemplateId) | widen(TemplateId, Pattern) | create
-
-// A template that already covers the line comes before one that would have to widen. Among several,
-// the line goes to the one that says the most about it, and then to the oldest.
-fn choose(templates: [(TemplateId, Template)], line: Pattern) -> Choice {
-  covering = templates.filter(((_, template)) => template.pattern.covers(line))
-  if covering.min_by(((id, template)) => (template.pattern.breadth(), id)) is some((id, _)) {
-    return :keep(id)
   }
 
-  widened = templates.filter_map(((id, template)) => (id, try widened_for(template, line)))
-  (id, wide) = widened.min_by(((id, wide)) => (wide.breadth(), id)) else return :create
-  :widen(id, wide)
+  chosen = best else return create(edit state, line)
+  if chosen.has_to_widen {
+    state.widen(
+      chosen.id,
+      state.template(chosen.id).pattern.widened(line) else panic("it made an offer"),
+    )
+  }
+
+  chosen.id
 }
 
-// Returns none if the template may not widen to take the line.
-fn widened_for(template: Template, line: Pattern) -> Pattern? {
+// The least offer wins. So a template that already covers the line comes before one that has to
+// widen, then the one that would say the most about the line, and then the oldest.
+data Offer is Ordered { has_to_widen: Bool, breadth: Int, id: TemplateId }
+
+// Returns none if the template can't take the line.
+fn offer_from(id: TemplateId, template: Template, line: Pattern) -> Offer? {
+  if template.pattern.covers(line) {
+    return Offer { has_to_widen: false, breadth: template.pattern.breadth(), id }
+  }
+
   if template.is_pinned { return none }
-  wide = try template.pattern.widened(line)
-  if wide.is_specific() { wide } else { none }
+  Offer { has_to_widen: true, breadth: try template.pattern.breadth_if_specific_with(line), id }
 }
 
-fn candidates(state: State, line: Pattern) -> List<(TemplateId, Template)> {
-  state.templates.all_with_key(it => it.length, line.slots.size).to_list()
+// Includes every template that could take the line. A specific pattern has two fixed words for each
+// free blank, so it can differ from the line in at most a third of the line's fixed words. It then
+// has one of any selection that's larger than that, and the rarest ones are the cheapest to look
+// up.
+fn candidates(state: State, line: Pattern) -> List<TemplateId> {
+  length = line.slots.size
+  var keys = word_keys(line).map(key => (state.templates.count_by(it => it.word, key), key))
+  keys.sort_by_int(((count, _)) => count)
+  rarest = keys.first_items(keys.size / 3 + 1)
+  if rarest.sum(((count, _)) => count) >= state.templates.count_by(it => it.length, length) {
+    return state.templates.all_with_key(it => it.length, length).keys()
+  }
+
+  var ids = state.templates.all_with_key(it => it.loose, length).keys()
+  for (count, key) in rarest {
+    if count > 0 {
+      ids.append(state.templates.all_with_key(it => it.word, key).keys())
+    }
+  }
+
+  ids.sort()
+  ids.dedup()
+  ids
 }
 
 fn create(edit state: State, line: Pattern) -> TemplateId {

@@ -1,3 +1,5 @@
+import random
+import ./merging
 import ./words
 
 fn learn_all(edit state: State, lines: [Str]) -> List<TemplateId> {
@@ -38,4 +40,59 @@ test "a failure gets a template of its own" {
   var state = State {}
   lines = ["mail to relay sent", "mail to relay queued", "mail to relay failed"]
   expect learn_all(edit state, lines) == [1, 1, 2]
+}
+
+// A plain learner, which tries every template for every line. Its patterns are strings, with a
+// letter for each word, `!` for an alarm word, `#` for a number, `*` for a value and `?` for
+// anything.
+fn plain_union(a: Str, b: Str) -> Text {
+  var union = ""
+  for i in 0..a.size {
+    is_alarming = [a[i], b[i]].any(symbol => symbol is '!' | '?')
+    union.push(if a[i] == b[i] { a[i] } else if is_alarming { '?' } else { '*' })
+  }
+
+  union
+}
+
+fn plain_learn(edit patterns: Map<Int, Text>, pinned: Set<Int>, line: Str, new_id: Int) -> Int {
+  var choices = List<(Bool, Int, Int, Text)>()
+  for id, known in patterns {
+    if known.size != line.size { continue }
+    union = plain_union(known, line)
+    (values, wild) = (union.count("*"), union.count("?"))
+    is_close = wild == 0 and union.size - union.count("#") - values >= 2 * values
+    if union == known or (is_close and not pinned.has(id)) {
+      choices.push((union != known, values + 2 * wild, id, union))
+    }
+  }
+
+  (_, _, id, union) = choices.min() else (true, 0, new_id, "{line}")
+  patterns[id] = union
+  id
+}
+
+// Few enough symbols that lines are often alike, and enough that the index is worth using.
+const symbols = "aaaabbcdefg#!"
+
+test "the index finds what trying every template would" (seed: u64, length: u8) {
+  var rng = random.new(seed), state = State {}, patterns = Map<Int, Text>(), pinned = Set<Int>()
+  for _ in 0..80 {
+    var line = ""
+    for _ in 0..length % 7 + rng.below(2) { line.push(symbols[rng.below(symbols.size)]) }
+    text = line.chars.map(symbol => "{symbol} ").join("").replace("#", "42").replace("!", "error")
+    id = plain_learn(edit patterns, pinned, line, state.last_template_id + 1)
+    expect learn_all(edit state, [text]) == [id]
+
+    other = rng.choice(patterns.keys()) else panic("there's a template")
+    if rng.below(10) == 0 {
+      pinned.add(id)
+      _ = state.templates.update(id, template => { template.is_pinned = true })
+    } else if rng.below(20) == 0 and other != id and not pinned.has_any(Set.of([id, other])) {
+      if patterns[other].size != line.size { continue }
+      patterns[id] = plain_union(patterns[id], patterns[other])
+      _ = patterns.swap_remove(other)
+      merging.merge(edit state, other, id)
+    }
+  }
 }

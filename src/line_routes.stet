@@ -11,7 +11,9 @@ import ./state { database, Line, LineId, State, TemplateId }
 import ./words
 
 pub fn add_routes(edit router: http.Router<Text>) {
-  router.with(http.Options { max_body: 1 << 20 }, group => group.write("POST /lines", add_lines))
+  // A usual batch takes a tenth of a second, but one of long lines that are all new takes seconds.
+  batches = http.Options { max_body: 1 << 20, cpu: 10s }
+  router.with(batches, group => group.write("POST /lines", add_lines))
   router.read("GET /lines/:id", show_line)
   router.read("GET /templates/:id/lines", list_lines)
 }

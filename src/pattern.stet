@@ -97,6 +97,24 @@ pub fn Pattern.breadth(self) -> Int {
   @slots.count(slot => slot is :value) + 2 * @slots.count(slot => slot is :anything)
 }
 
+// The breadth that this would have if it were widened for `other`, or none unless it would be
+// specific. It's asked of many templates for each line, so it doesn't build the widened pattern.
+pub fn Pattern.breadth_if_specific_with(self, other: Pattern) -> Int? {
+  if @slots.size != other.slots.size { return none }
+  var fixed_words = 0, free_blanks = 0
+  for i, slot in @slots {
+    if slot == other.slots[i] and slot is not :value | :anything {
+      if not slot.is_blank() { fixed_words += 1 }
+    } else {
+      if not (Slot.value.covers(slot) and Slot.value.covers(other.slots[i])) { return none }
+      free_blanks += 1
+      if 3 * free_blanks > @slots.size { return none }
+    }
+  }
+
+  if fixed_words >= 2 * free_blanks { free_blanks } else { none }
+}
+
 pub fn Pattern.text(self) -> Text {
   Split { gaps: @gaps, words: @slots.map(slot => slot.text()) }.join()
 }

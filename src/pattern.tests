@@ -26,3 +26,12 @@ test "an alarm word doesn't hide in a blank" {
   expect not good_news.covers(of("payment for order 3 FAILED!"))
   expect not common("payment for order 1 sent", "payment for order 2 failed").is_specific()
 }
+
+test "the quick breadth is that of the widened pattern" (pairs: List<(Slot, Slot?)>) {
+  gaps = List<Text>.filled(pairs.size + 1, " ")
+  a = Pattern { slots: pairs.map(((slot, _)) => slot), gaps }
+  b = Pattern { slots: pairs.map(((slot, other)) => other else slot), gaps }
+  wide = a.widened(b) else panic("they have one length")
+  expect a.breadth_if_specific_with(b)
+    == if wide.is_specific() { some(wide.breadth()) } else { none }
+}

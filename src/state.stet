@@ -56,11 +56,35 @@ pub State is store.Tables
 
 pub const database = saved_state.Database<State>.new()
 
-pub data TemplateIndexes { length: store.Index<Int> }
+pub data TemplateIndexes {
+  length: store.Index<Int>,
+  word: store.Index<WordKey>,
+
+  // By length, the templates that can take a line without sharing many words with it.
+  loose: store.Index<Int>,
+}
+
+// A pattern's length, a position in it, and how the word there begins.
+pub type WordKey = (Int, Int, Text)
+
+pub fn word_keys(pattern: Pattern) -> List<WordKey> {
+  var keys = List<WordKey>()
+  for position, slot in pattern.slots {
+    if slot.fixed_word() is some(word) {
+      keys.push((pattern.slots.size, position, word.first_bytes(64)))
+    }
+  }
+
+  keys
+}
 
 TemplateIndexes is store.Indexes<TemplateId, Template> {
   fn add_keys(edit self, _id: TemplateId, template: Template) {
-    @length.add(template.pattern.slots.size)
+    length = template.pattern.slots.size
+    keys = word_keys(template.pattern)
+    @length.add(length)
+    if keys.is_empty() or not template.pattern.is_specific() { @loose.add(length) }
+    for key in take keys { @word.add(key) }
   }
 }
 
