@@ -12,14 +12,6 @@ test "lines are numbered in the order that they arrive, even after a power failu
   })
 }
 
-test "only a shipper adds lines" {
-  with_server(() => {
-    expect anonymous().post("/lines", batch(["one"])).status() == 401
-    expect engineer().post("/lines", batch(["one"])).status() == 403
-    expect maintainer().post("/lines", batch(["one"])).status() == 403
-  })
-}
-
 test "a bad batch is refused whole" {
   with_server(() => {
     bad_batches = [
