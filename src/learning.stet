@@ -5,16 +5,9 @@ import ./tally { Tally }
 
 // Returns a template that covers `line`, which is a line's narrowest pattern.
 pub fn learn(edit state: State, line: Pattern) -> TemplateId {
-  var best: Offer? = none
-  for id in candidates(state, line) {
-    offer = state.templates.read(id, template => offer_from(id, template, line))
-      else panic("it's in an index")
-    if offer is some(found) and (best is none or (best is some(rival) and found < rival)) {
-      best = found
-    }
-  }
+  claim state.keeps_pins_of(old state)
 
-  chosen = best else return create(edit state, line)
+  chosen = best_offer(state, line) else return create(edit state, line)
   if chosen.has_to_widen {
     state.widen(
       chosen.id,
@@ -28,6 +21,26 @@ pub fn learn(edit state: State, line: Pattern) -> TemplateId {
 // The least offer wins. So a template that already covers the line comes before one that has to
 // widen, then the one that would say the most about the line, and then the oldest.
 data Offer is Ordered { has_to_widen: Bool, breadth: Int, id: TemplateId }
+
+fn best_offer(state: State, line: Pattern) -> Offer? {
+  claim spares_pins(state, result)
+
+  var best: Offer? = none
+  for id in candidates(state, line) {
+    invariant spares_pins(state, best)
+
+    answer = state.templates.read(id, template => offer_from(id, template, line))
+      else panic("it's in an index")
+    offer = answer else continue
+    best = min(best else offer, offer)
+  }
+
+  best
+}
+
+spec fn spares_pins(state: State, offer: Offer?) -> Bool {
+  if offer is some(made) and made.has_to_widen { state.templates.row(made.id)?.is_pinned == false }
+}
 
 // Returns none if the template can't take the line.
 fn offer_from(id: TemplateId, template: Template, line: Pattern) -> Offer? {

@@ -13,8 +13,12 @@ pub data Receipt { id: LineId, template: TemplateId }
 
 // Learns from the whole batch first, so that each template's rows are then written just once.
 pub fn add(edit state: State, batch: [Incoming]) -> List<Receipt> {
+  claim state.keeps_pins_of(old state)
+
   var ids = List<TemplateId>()
   for line in batch {
+    invariant state.keeps_pins_of(old state)
+
     ids.push(learning.learn(edit state, pattern.narrowest(line.split)))
   }
 
@@ -22,7 +26,12 @@ pub fn add(edit state: State, batch: [Incoming]) -> List<Receipt> {
   for i, id in ids { groups.get_or_insert(id, []).push(i) }
 
   first_id = state.line_count + 1
-  for id, positions in groups { save(edit state, id, batch, positions, first_id) }
+  for id, positions in groups {
+    invariant state.keeps_pins_of(old state)
+
+    save(edit state, id, batch, positions, first_id)
+  }
+
   state.line_count += batch.size
   List.filled_by(batch.size, i => Receipt { id: first_id + i, template: ids[i] })
 }

@@ -8,6 +8,14 @@ pub type Refusal = different_lengths | pinned
 pub fn merge(edit state: State, source_id: TemplateId, target_id: TemplateId) {
   require source_id != target_id
 
+  claim state.keeps_pins_of(old state)
+
+  // No line is lost from the totals, and the old id leads to the survivor.
+  claim if succeeds {
+    count_of(state, target_id) == count_of(old state, source_id) + count_of(old state, target_id)
+      and state.merged.row(source_id) == target_id
+  }
+
   source = state.template(source_id)
   var target = state.template(target_id)
   wide = target.pattern.widened(source.pattern) else fail Refusal.different_lengths
@@ -32,8 +40,12 @@ pub fn merge(edit state: State, source_id: TemplateId, target_id: TemplateId) {
 // Merges in every unpinned template that the target covers. A short message whose words vary a lot
 // may have been learned as hundreds of them.
 pub fn merge_covered(edit state: State, target_id: TemplateId) {
+  claim state.keeps_pins_of(old state)
+
   wide = state.template(target_id).pattern
   for id in state.templates.all_with_key(it => it.length, wide.slots.size).keys() {
+    invariant state.keeps_pins_of(old state)
+
     other = state.template(id)
     if id == target_id or other.is_pinned or not wide.covers(other.pattern) { continue }
     merge(edit state, id, target_id) catch _ {
@@ -41,3 +53,5 @@ pub fn merge_covered(edit state: State, target_id: TemplateId) {
     }
   }
 }
+
+spec fn count_of(state: State, id: TemplateId) -> Int { state.templates.row(id)?.count else 0 }

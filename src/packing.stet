@@ -57,6 +57,13 @@ pub proof fn is_rebuilt_exactly(pattern: Pattern, text: Str) {
   }
 }
 
+// A line can be packed under any template that takes it, and under all that that may grow into.
+pub proof fn covered_lines_pack(template: Pattern, wider: Pattern, line: Split) {
+  claim if template.covers(pattern.narrowest(line)) and wider.covers(template) {
+    pack(template, line) is not none and pack(wider, line) is not none
+  }
+}
+
 spec fn has_fixed_words(slots: [Slot], words: [Text]) -> Bool {
   slots.size == words.size
     and every i in 0..slots.size { slots[i].is_blank() or slots[i].fixed_word() == words[i] }

@@ -139,6 +139,15 @@ pub fn State.widen(edit self, id: TemplateId, wide: Pattern) {
   @templates.put(id, template)
 }
 
+// Every template that was pinned in `earlier` is still there, pinned, with the same pattern.
+pub spec fn State.keeps_pins_of(self, earlier: State) -> Bool {
+  every id: TemplateId {
+    if earlier.templates.row(id) is some(was) and was.is_pinned {
+      @templates.row(id) is some(now) and now.is_pinned and now.pattern == was.pattern
+    }
+  }
+}
+
 pub State is saved_state.Stored {
   fn rules(before: State, after: State, edit tx: Tx) {
     State {
@@ -154,7 +163,8 @@ pub State is saved_state.Stored {
 
     history_is_fixed = lines.all_old_rows(before.lines, _ => false)
       and versions.all_old_rows(before.versions, _ => false)
-    tx.guard_rule("a saved line and its pattern never change", history_is_fixed)
+    kept_history = tx.keeps_rule("a saved line and its pattern never change", history_is_fixed)
+    proved require kept_history
 
     is_versioned = templates.all_changes(before.templates, (id, _, now) => {
       template = now else return true
@@ -168,7 +178,8 @@ pub State is saved_state.Stored {
       not earlier.is_pinned or now?.pattern == earlier.pattern
     })
 
-    tx.guard_rule("a pinned template keeps its pattern", keeps_pins)
+    kept_pins = tx.keeps_rule("a pinned template keeps its pattern", keeps_pins)
+    proved require kept_pins
 
     keeps_ids = templates.all_changes(before.templates, (id, was, now) => {
       was is none
