@@ -37,21 +37,37 @@ pub fn merge(edit state: State, source_id: TemplateId, target_id: TemplateId) {
   state.tallies.remove(source_id)
 }
 
-// Merges in every unpinned template that the target covers. A short message whose words vary a lot
-// may have been learned as hundreds of them.
-pub fn merge_covered(edit state: State, target_id: TemplateId) {
+// The unpinned templates that the target covers. A message with several words of free text may have
+// been learned as many thousands of them.
+fn covered_by(state: State, target_id: TemplateId) -> List<TemplateId> {
+  wide = state.template(target_id).pattern
+  var ids = List<TemplateId>()
+  for row in state.templates.all_with_key(it => it.length, wide.slots.size) {
+    other = row.value()
+    if row.key() != target_id and not other.is_pinned and wide.covers(other.pattern) {
+      ids.push(row.key())
+    }
+  }
+
+  ids
+}
+
+// Merges in up to `limit` of those, since shippers have to wait meanwhile. Returns how many are
+// left.
+pub fn merge_covered(edit state: State, target_id: TemplateId, limit: Size) -> Int {
   claim state.keeps_pins_of(old state)
 
-  wide = state.template(target_id).pattern
-  for id in state.templates.all_with_key(it => it.length, wide.slots.size).keys() {
+  covered = covered_by(state, target_id)
+  taken = covered.first_items(limit)
+  for id in taken {
     invariant state.keeps_pins_of(old state)
 
-    other = state.template(id)
-    if id == target_id or other.is_pinned or not wide.covers(other.pattern) { continue }
     merge(edit state, id, target_id) catch _ {
       panic("a covered template that isn't pinned can be merged")
     }
   }
+
+  covered.size - taken.size
 }
 
 spec fn count_of(state: State, id: TemplateId) -> Int { state.templates.row(id)?.count else 0 }

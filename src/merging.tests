@@ -65,8 +65,11 @@ test "a merge takes in the other templates that it covers only if it's asked to"
   with_server(() => {
     _ = ship(["hi ann", "hi bo", "hi cy", "hi di", "hi failed", "bye ann"])
     _ = maintainer().put("/templates/4/pin", "")
-    expect merge_templates(2, 1).json_at("old_ids") == "[2]"
+    merged = merge_templates(2, 1)
+    expect merged.json_at("old_ids") == "[2]" and merged.int_at("covered_left") == 1
+
     swept = maintainer().post("/templates/2/merge", `{"into":1,"and_covered":true}`)
     expect swept.json_at("old_ids") == "[2,3]" and swept.int_at("count") == 3
+    expect swept.int_at("covered_left") == 0
   })
 }

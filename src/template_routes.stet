@@ -1,5 +1,6 @@
 // The routes for looking at templates, and for maintaining them.
 import error
+import format
 import json { Json }
 import time
 import server/http { Request, Response }
@@ -18,7 +19,9 @@ pub fn add_routes(edit router: http.Router<Text>) {
   router.read("GET /templates/:id/counts", show_counts)
   router.write("PUT /templates/:id/pin", pin)
   router.write("DELETE /templates/:id/pin", unpin)
-  router.write("POST /templates/:id/merge", merge)
+
+  // A merge repoints every id that its source has gathered, and there may be a great many.
+  router.with(http.Options { cpu: 10s }, group => group.write("POST /templates/:id/merge", merge))
 }
 
 data TemplateView is Json {
@@ -78,6 +81,9 @@ fn set_pin(maintainer: Maintainer, request: Request, id: TemplateId, is_pinned: 
 }
 
 data MergeWanted is Json { into: TemplateId, and_covered: Bool = false }
+data Merged is Json { template: format.Flat<TemplateView>, covered_left: Int }
+
+const max_covered_per_merge = 5_000
 
 // Two ids that already stand for one template are left alone, so a merge is safe to repeat.
 fn merge(
@@ -100,8 +106,9 @@ fn merge(
       }
     }
 
-    if wanted.and_covered { merging.merge_covered(edit state, target) }
-    http.json_of(200, view(state, target))
+    limit = if wanted.and_covered { max_covered_per_merge } else { 0 }
+    covered_left = merging.merge_covered(edit state, target, limit)
+    http.json_of(200, Merged { template: format.Flat { value: view(state, target) }, covered_left })
   })
 }
 
