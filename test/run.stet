@@ -1,0 +1,95 @@
+// Runs the built server on real sockets and files, with the largest batches that it allows.
+import exec
+import json { Json }
+import random
+import settings
+import web
+
+data NewLine is Json { at: Text, text: Text }
+data Batch is Json { lines: List<NewLine> }
+data Receipt is Json { id: Int }
+data Receipts is Json { lines: List<Receipt> }
+data Line is Json { text: Text }
+data Findings is Json { total: Int }
+data Report is Json { lines_after: Int, appeared: Findings, vanished: Findings, surged: Findings }
+
+const shipper_token: Literal = "shipper-token-for-the-script"
+const engineer_token: Literal = "engineer-token-for-the-script"
+
+// Starts the server, and waits until it says that it's ready.
+fn start() -> exec.Child {
+  program = settings.program("PROGRAM") else panic("PROGRAM isn't set")
+  options = exec.Start {
+    output: :pipe,
+    error: :inherit,
+    overrides: exec.any_environment(),
+    settings: [
+      exec.EnvVar { name: "SHIPPER_TOKENS", value: "shipper:{shipper_token}" },
+      exec.EnvVar { name: "ENGINEER_TOKENS", value: "engineer:{engineer_token}" },
+      exec.EnvVar {
+        name: "MAINTAINER_TOKENS",
+        value: "maintainer:maintainer-token-for-the-script",
+      },
+    ],
+  }
+
+  :started(server) = exec.start(program, options) else panic("the server didn't start")
+  if Exec.stream(server, :output)?.next() is none { panic("the server didn't start") }
+  server
+}
+
+fn client(token: Str) -> web.Client {
+  url = settings.url("URL") else panic("URL isn't set")
+  web.Client { site: web.site(url), auth: web.bearer_from_secret(token, url) }
+}
+
+// Returns the id and the text of the batch's last line.
+fn ship(shipper: web.Client, hour: Int, texts: [Text]) -> (Int, Text) {
+  batch = Batch { lines: texts.map(text => NewLine { at: "2027-03-01T{hour}:30:00Z", text }) }
+  receipts = shipper.post_json<Receipts>("/lines", json.encode(batch))
+  (receipts.lines[texts.size - 1].id, texts[texts.size - 1])
+}
+
+fn random_words(edit rng: random.Rng, count: Int) -> Text {
+  var text = ""
+  for _ in 0..count {
+    for _ in 0..6 { text.push(u8('a' + rng.below(26))) }
+    text.push(' ')
+  }
+
+  text
+}
+
+fn main() {
+  (shipper, engineer) = (client(shipper_token), client(engineer_token))
+  var server = start(), rng = random.new(1), samples = List<(Int, Text)>()
+
+  // Ordinary traffic doubles at noon.
+  kinds = List.filled_by(100, _ => random_words(edit rng, 8))
+  for batch in 0..30 {
+    texts =
+      List.filled_by(1_000, i => "{kinds[i % 100]} user={random_words(edit rng, 1)} took={i}ms")
+    samples.push(ship(shipper, if batch < 10 { 11 } else { 12 }, texts))
+  }
+
+  // These fill a request: the most lines with the most words, all new, and then the longest lines.
+  samples.push(ship(shipper, 20, List.filled_by(1_000, _ => random_words(edit rng, 140))))
+  samples.push(ship(shipper, 20, List.filled_by(15, _ => random_words(edit rng, 9_362) + "é")))
+
+  _ = exec.stop(server, :kill, 0s)
+  server = start()
+  for (id, text) in samples {
+    if engineer.get_json<Line>("/lines/{id}").text != text { panic("a line came back changed") }
+  }
+
+  report = engineer.get_json<Report>(
+    "/compare?before_from=2027-03-01T11:00:00Z&before_to=2027-03-01T12:00:00Z&after_from=2027-03-01T12:00:00Z&after_to=2027-03-01T13:00:00Z"
+  )
+
+  if report.lines_after != 20_000 { panic("lines were lost or counted twice") }
+  if report.appeared.total + report.vanished.total + report.surged.total != 0 {
+    panic("doubling everything flagged something")
+  }
+
+  if exec.stop(server, :term, 10s) is not :exited(0) { panic("the server didn't stop cleanly") }
+}
