@@ -49,3 +49,15 @@ test "when the logs stop, everything has vanished" {
     expect report.int_at("lines_after") == 0 and report.int_at("vanished.total") == 2
   })
 }
+
+// The first line fits both templates once they've widened. If it moved to the second, that would
+// seem to surge.
+test "doubling everything flags nothing, even if templates come to overlap" {
+  with_server(() => {
+    usual: List<Str> = ["a b c d e f", "x y c d e f", "a b c d e p", "a b c d e q"]
+    _ = ship(usual, at: before_noon)
+    _ = ship(usual + usual)
+    report = compare_at_noon("&factor=1.01")
+    for list in ["appeared", "vanished", "surged"] { expect report.int_at("{list}.total") == 0 }
+  })
+}

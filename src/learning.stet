@@ -1,88 +1,71 @@
 // Finds or makes the template for a line.
 import ./pattern { Pattern }
-import ./state { State, Template, TemplateId, word_keys }
+import ./state { State, Template, TemplateId }
 import ./tally { Tally }
+import ./versions { VersionId }
 
-// Returns a template that covers `line`, which is a line's narrowest pattern.
+// Returns a current template that covers `line`, which is a line's narrowest pattern.
 pub fn learn(edit state: State, line: Pattern) -> TemplateId {
   claim state.keeps_pins_of(old state)
 
-  chosen = best_offer(state, line) else return create(edit state, line)
-  if chosen.has_to_widen {
-    state.widen(
-      chosen.id,
-      state.template(chosen.id).pattern.widened(line) else panic("it made an offer"),
+  candidates = versions.candidates(state.versions, line)
+  if first_to_cover(state, candidates, line) is some(id) { return state.current_id(id) }
+
+  id = closest_to_widen(state, candidates, line) else return create(edit state, line)
+  wide =
+    state.template(id).pattern.widened(line) else panic("a close template has the line's length")
+  state.widen(id, wide)
+  id
+}
+
+// Templates can come to overlap. A line stays with the one that covered it first, since moving to
+// another would look like a surge. That's why old versions are searched, even of merged templates.
+fn first_to_cover(state: State, candidates: [VersionId], line: Pattern) -> TemplateId? {
+  for id in candidates {
+    covering = state.versions.read(id, version => if version.pattern.covers(line) {
+      some(version.template)
+    } else {
+      none
+    }) else panic("no version is removed")
+
+    if covering is not none { return covering }
+  }
+
+  none
+}
+
+// The unpinned template that would have the fewest free blanks, and then the oldest.
+fn closest_to_widen(state: State, candidates: [VersionId], line: Pattern) -> TemplateId? {
+  claim if result is some(id) { is_unpinned(state, id) }
+
+  var best: (Int, TemplateId)? = none
+  for version_id in candidates {
+    invariant if best is some((_, id)) { is_unpinned(state, id) }
+
+    found = state.versions.read(
+      version_id,
+      version => (version.pattern.free_blanks_with(line), version.template),
+    ) else panic("no version is removed")
+    (some(blanks), id) = found else continue
+    may_widen = state.templates.read(
+      id,
+      template => template.version == version_id and not template.is_pinned,
     )
+    if may_widen == true { best = min(best else (blanks, id), (blanks, id)) }
   }
 
-  chosen.id
+  best?.1
 }
 
-// The least offer wins. So a template that already covers the line comes before one that has to
-// widen, then the one that would say the most about the line, and then the oldest.
-data Offer is Ordered { has_to_widen: Bool, breadth: Int, id: TemplateId }
-
-fn best_offer(state: State, line: Pattern) -> Offer? {
-  claim spares_pins(state, result)
-
-  var best: Offer? = none
-  for id in candidates(state, line) {
-    invariant spares_pins(state, best)
-
-    answer = state.templates.read(id, template => offer_from(id, template, line))
-      else panic("it's in an index")
-    offer = answer else continue
-    best = min(best else offer, offer)
-  }
-
-  best
-}
-
-spec fn spares_pins(state: State, offer: Offer?) -> Bool {
-  if offer is some(made) and made.has_to_widen { state.templates.row(made.id)?.is_pinned == false }
-}
-
-// Returns none if the template can't take the line.
-fn offer_from(id: TemplateId, template: Template, line: Pattern) -> Offer? {
-  if template.pattern.covers(line) {
-    return Offer { has_to_widen: false, breadth: template.pattern.breadth(), id }
-  }
-
-  if template.is_pinned { return none }
-  Offer { has_to_widen: true, breadth: try template.pattern.breadth_if_specific_with(line), id }
-}
-
-// Includes every template that could take the line. A specific pattern has two fixed words for each
-// free blank, so it can differ from the line in at most a third of the line's fixed words. It then
-// has one of any selection that's larger than that, and the rarest ones are the cheapest to look
-// up.
-fn candidates(state: State, line: Pattern) -> List<TemplateId> {
-  length = line.slots.size
-  var keys = word_keys(line).map(key => (state.templates.count_by(it => it.word, key), key))
-  keys.sort_by_int(((count, _)) => count)
-  rarest = keys.first_items(keys.size / 3 + 1)
-  if rarest.sum(((count, _)) => count) >= state.templates.count_by(it => it.length, length) {
-    return state.templates.all_with_key(it => it.length, length).keys()
-  }
-
-  var ids = state.templates.all_with_key(it => it.loose, length).keys()
-  for (count, key) in rarest {
-    if count > 0 {
-      ids.append(state.templates.all_with_key(it => it.word, key).keys())
-    }
-  }
-
-  ids.sort()
-  ids.dedup()
-  ids
+spec fn is_unpinned(state: State, id: TemplateId) -> Bool {
+  state.templates.row(id)?.is_pinned == false
 }
 
 fn create(edit state: State, line: Pattern) -> TemplateId {
   state.last_template_id += 1
   id = state.last_template_id
-  template = Template { pattern: line }
-  state.versions.insert((id, template.version), line)
+  version = state.add_version(id, line)
+  state.templates.insert(id, Template { pattern: line, version })
   state.tallies.insert(id, List.filled(line.slots.size, Tally {}))
-  state.templates.insert(id, template)
   id
 }

@@ -22,7 +22,7 @@ test "similar lines share a template, and others don't" {
   ]
   expect learn_all(edit state, lines) == [1, 2, 1, 2, 3]
   expect texts(state) == ["user <*> logged in", "disk <#> is full", "user left"]
-  expect state.template(1).version == 2 and state.template(2).version == 1
+  expect state.template(1).version == 3 and state.template(2).version == 2
 }
 
 test "a template doesn't wear away one word at a time" {
@@ -55,44 +55,74 @@ fn plain_union(a: Str, b: Str) -> Text {
   union
 }
 
-fn plain_learn(edit patterns: Map<Int, Text>, pinned: Set<Int>, line: Str, new_id: Int) -> Int {
-  var choices = List<(Bool, Int, Int, Text)>()
-  for id, known in patterns {
-    if known.size != line.size { continue }
+// `history` has each pattern that there has been, with the template that its lines now belong to.
+type PlainLearner {
+  patterns: Map<Int, Text> = Map(),
+  history: List<(Text, Int)> = [],
+  pinned: Set<Int> = Set(),
+}
+
+fn PlainLearner.learn(edit self, line: Str, new_id: Int) -> Int {
+  for (known, id) in @history {
+    if known.size == line.size and plain_union(known, line) == known { return id }
+  }
+
+  var choices = List<(Int, Int, Text)>()
+  for id, known in @patterns {
+    if known.size != line.size or @pinned.has(id) { continue }
     union = plain_union(known, line)
-    (values, wild) = (union.count("*"), union.count("?"))
-    is_close = wild == 0 and union.size - union.count("#") - values >= 2 * values
-    if union == known or (is_close and not pinned.has(id)) {
-      choices.push((union != known, values + 2 * wild, id, union))
+    values = union.count("*")
+    if not union.contains("?") and union.size - union.count("#") - values >= 2 * values {
+      choices.push((values, id, union))
     }
   }
 
-  (_, _, id, union) = choices.min() else (true, 0, new_id, "{line}")
-  patterns[id] = union
+  (_, id, union) = choices.min() else (0, new_id, "{line}")
+  @patterns[id] = union
+  @history.push((union, id))
   id
+}
+
+fn PlainLearner.merge(edit self, source: Int, target: Int) {
+  @patterns[target] = plain_union(@patterns[target], @patterns[source])
+  _ = @patterns.swap_remove(source)
+  @history.push((@patterns[target], target))
+  for edit entry in @history {
+    if entry.1 == source { entry.1 = target }
+  }
 }
 
 // Few enough symbols that lines are often alike, and enough that the index is worth using.
 const symbols = "aaaabbcdefg#!"
 
-test "the index finds what trying every template would" (seed: u64, length: u8) {
-  var rng = random.new(seed), state = State {}, patterns = Map<Int, Text>(), pinned = Set<Int>()
+test "the index finds what trying every template would, and no line changes its template" (
+  seed: u64,
+  length: u8,
+) {
+  var rng = random.new(seed)
+  var state = State {}
+  var plain = PlainLearner {}
+  var learned = List<(Text, Int)>()
   for _ in 0..80 {
     var line = ""
     for _ in 0..length % 7 + rng.below(2) { line.push(symbols[rng.below(symbols.size)]) }
     text = line.chars.map(symbol => "{symbol} ").join("").replace("#", "42").replace("!", "error")
-    id = plain_learn(edit patterns, pinned, line, state.last_template_id + 1)
+    id = plain.learn(line, state.last_template_id + 1)
     expect learn_all(edit state, [text]) == [id]
+    learned.push((text, id))
 
-    other = rng.choice(patterns.keys()) else panic("there's a template")
+    other = rng.choice(plain.patterns.keys()) else panic("there's a template")
     if rng.below(10) == 0 {
-      pinned.add(id)
+      plain.pinned.add(id)
       _ = state.templates.update(id, template => { template.is_pinned = true })
-    } else if rng.below(20) == 0 and other != id and not pinned.has_any(Set.of([id, other])) {
-      if patterns[other].size != line.size { continue }
-      patterns[id] = plain_union(patterns[id], patterns[other])
-      _ = patterns.swap_remove(other)
+    } else if rng.below(20) == 0 and other != id and not plain.pinned.has_any(Set.of([id, other])) {
+      if plain.patterns[other].size != line.size { continue }
+      plain.merge(other, id)
       merging.merge(edit state, other, id)
     }
+  }
+
+  for (text, id) in learned {
+    expect learn_all(edit state, [text]) == [state.current_id(id)]
   }
 }

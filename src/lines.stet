@@ -59,9 +59,8 @@ fn save(edit state: State, id: TemplateId, batch: [Incoming], positions: [Size],
 }
 
 pub fn rebuild(state: State, line: Line) -> Split {
-  packed_under =
-    state.versions.get((line.template, line.version)) else panic("no version is removed")
-  packing.unpack(packed_under, line.packed) else panic("a line was packed for its version")
+  version = state.versions.get(line.version) else panic("no version is removed")
+  packing.unpack(version.pattern, line.packed) else panic("a line was packed for its version")
 }
 
 // The line's word in each blank that the template has now.

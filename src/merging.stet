@@ -42,7 +42,7 @@ pub fn merge(edit state: State, source_id: TemplateId, target_id: TemplateId) {
 fn covered_by(state: State, target_id: TemplateId) -> List<TemplateId> {
   wide = state.template(target_id).pattern
   var ids = List<TemplateId>()
-  for row in state.templates.all_with_key(it => it.length, wide.slots.size) {
+  for row in state.templates.all() {
     other = row.value()
     if row.key() != target_id and not other.is_pinned and wide.covers(other.pattern) {
       ids.push(row.key())

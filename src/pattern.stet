@@ -92,14 +92,9 @@ pub fn Pattern.is_specific(self) -> Bool {
   not @slots.has(:anything) and fixed_words >= 2 * @slots.count(slot => slot is :value)
 }
 
-// Ranks patterns that take the same line. The lower one says more about it.
-pub fn Pattern.breadth(self) -> Int {
-  @slots.count(slot => slot is :value) + 2 * @slots.count(slot => slot is :anything)
-}
-
-// The breadth that this would have if it were widened for `other`, or none unless it would be
+// How many free blanks this would have if it were widened for `other`, or none unless it would be
 // specific. It's asked of many templates for each line, so it doesn't build the widened pattern.
-pub fn Pattern.breadth_if_specific_with(self, other: Pattern) -> Int? {
+pub fn Pattern.free_blanks_with(self, other: Pattern) -> Int? {
   if @slots.size != other.slots.size { return none }
   var fixed_words = 0, free_blanks = 0
   for i, slot in @slots {

@@ -27,11 +27,11 @@ test "an alarm word doesn't hide in a blank" {
   expect not common("payment for order 1 sent", "payment for order 2 failed").is_specific()
 }
 
-test "the quick breadth is that of the widened pattern" (pairs: List<(Slot, Slot?)>) {
+test "the quick count of free blanks is that of the widened pattern" (pairs: List<(Slot, Slot?)>) {
   gaps = List<Text>.filled(pairs.size + 1, " ")
   a = Pattern { slots: pairs.map(((slot, _)) => slot), gaps }
   b = Pattern { slots: pairs.map(((slot, other)) => other else slot), gaps }
   wide = a.widened(b) else panic("they have one length")
-  expect a.breadth_if_specific_with(b)
-    == if wide.is_specific() { some(wide.breadth()) } else { none }
+  expect a.free_blanks_with(b)
+    == if wide.is_specific() { some(wide.slots.count(slot => slot is :value)) } else { none }
 }

@@ -6,6 +6,7 @@ import ./packing { Packed }
 import ./pattern { Pattern }
 import ./periods { Minute, Step }
 import ./tally { Tally }
+import ./versions { Version, VersionId, Versions }
 
 // Lines and templates are each numbered from 1, in the order that they're made.
 pub type LineId = Int
@@ -13,7 +14,7 @@ pub type TemplateId = Int
 
 pub data Template {
   pattern: Pattern,
-  version: Int = 1,  // It goes up each time that the pattern widens.
+  version: VersionId,  // It's replaced each time that the pattern widens.
   is_pinned: Bool = false,
   count: Int = 0,
   seen: Seen? = none,  // It's none only until the batch that made the template has been counted.
@@ -31,16 +32,16 @@ pub fn Template.include(edit self, seen: Seen) {
 pub type CountKey = (Int, Minute, TemplateId)
 
 // A line names the version that it was packed under, so a change to its template doesn't touch it.
-pub data Line { at: time.Timestamp, template: TemplateId, version: Int, packed: Packed }
+pub data Line { at: time.Timestamp, template: TemplateId, version: VersionId, packed: Packed }
 
 // Tables that grow with the traffic are on disk.
 pub type State {
-  pub templates: store.Table<TemplateId, Template, store.InMemory, TemplateIndexes> = store.Table(),
+  pub templates: store.Table<TemplateId, Template> = store.Table(),
 
   // Each id that has been merged away, and the current template that it now stands for.
   pub merged: store.Table<TemplateId, TemplateId, store.InMemory, MergedIndexes> = store.Table(),
 
-  pub versions: store.Table<(TemplateId, Int), Pattern, store.OnDisk> = store.Table(),
+  pub versions: Versions = store.Table(),
   pub lines: store.Table<LineId, Line, store.OnDisk, LineIndexes> = store.Table(),
   pub counts: store.Table<CountKey, Int, store.OnDisk, CountIndexes> = store.Table(),
 
@@ -55,38 +56,6 @@ pub type State {
 pub State is store.Tables
 
 pub const database = saved_state.Database<State>.new()
-
-pub data TemplateIndexes {
-  length: store.Index<Int>,
-  word: store.Index<WordKey>,
-
-  // By length, the templates that can take a line without sharing many words with it.
-  loose: store.Index<Int>,
-}
-
-// A pattern's length, a position in it, and how the word there begins.
-pub type WordKey = (Int, Int, Text)
-
-pub fn word_keys(pattern: Pattern) -> List<WordKey> {
-  var keys = List<WordKey>()
-  for position, slot in pattern.slots {
-    if slot.fixed_word() is some(word) {
-      keys.push((pattern.slots.size, position, word.first_bytes(64)))
-    }
-  }
-
-  keys
-}
-
-TemplateIndexes is store.Indexes<TemplateId, Template> {
-  fn add_keys(edit self, _id: TemplateId, template: Template) {
-    length = template.pattern.slots.size
-    keys = word_keys(template.pattern)
-    @length.add(length)
-    if keys.is_empty() or not template.pattern.is_specific() { @loose.add(length) }
-    for key in take keys { @word.add(key) }
-  }
-}
 
 pub data MergedIndexes { target: store.Index<TemplateId> }
 
@@ -131,11 +100,16 @@ pub fn State.tallies_of(self, id: TemplateId) -> List<Tally> {
   @tallies.get(id) else panic("a template has tallies")
 }
 
+pub fn State.add_version(edit self, id: TemplateId, pattern: Pattern) -> VersionId {
+  version = @versions.size() + 1
+  @versions.insert(version, Version { template: id, pattern })
+  version
+}
+
 pub fn State.widen(edit self, id: TemplateId, wide: Pattern) {
   var template = @template(id)
   template.pattern = wide
-  template.version += 1
-  @versions.insert((id, template.version), wide)
+  template.version = @add_version(id, wide)
   @templates.put(id, template)
 }
 
@@ -153,7 +127,7 @@ pub State is saved_state.Stored {
     State {
       templates,
       merged,
-      versions,
+      versions: _,
       lines,
       counts,
       tallies: _,
@@ -162,13 +136,13 @@ pub State is saved_state.Stored {
     } = after
 
     history_is_fixed = lines.all_old_rows(before.lines, _ => false)
-      and versions.all_old_rows(before.versions, _ => false)
+      and after.versions.all_old_rows(before.versions, _ => false)
     kept_history = tx.keeps_rule("a saved line and its pattern never change", history_is_fixed)
     proved require kept_history
 
     is_versioned = templates.all_changes(before.templates, (id, _, now) => {
       template = now else return true
-      versions.get((id, template.version)) == template.pattern
+      after.versions.get(template.version) == Version { template: id, pattern: template.pattern }
     })
 
     tx.guard_rule("a template's pattern is saved under its version", is_versioned)

@@ -21,11 +21,9 @@ fn broken_by(make_edit: fn(edit State)) -> Text? {
 }
 
 fn rewrite(edit state: State, id: TemplateId, slot: pattern.Slot) {
-  var template = state.template(id)
-  template.pattern.slots[1] = slot
-  template.version += 1
-  state.versions.insert((id, template.version), template.pattern)
-  state.templates.put(id, template)
+  var changed = state.template(id).pattern
+  changed.slots[1] = slot
+  state.widen(id, changed)
 }
 
 test "adding a line and widening an unpinned template break no rule" {
@@ -39,7 +37,7 @@ test "a saved line and its pattern never change" {
     _ = state.lines.update(2, line => line.packed.values.clear())
   }) == rule
 
-  expect broken_by(state => state.versions.remove((1, 1))) == rule
+  expect broken_by(state => state.versions.remove(1)) == rule
 }
 
 test "a template's pattern is saved under its version" {

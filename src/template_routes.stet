@@ -28,7 +28,6 @@ data TemplateView is Json {
   id: TemplateId,
   old_ids: List<TemplateId>,
   text: Text,
-  version: Int,
   pinned: Bool,
   count: Int,
   first_seen: time.Timestamp?,
@@ -41,7 +40,6 @@ fn view(state: State, id: TemplateId) -> TemplateView {
     id,
     old_ids: state.old_ids(id),
     text: template.pattern.text(),
-    version: template.version,
     pinned: template.is_pinned,
     count: template.count,
     first_seen: template.seen?.first,
