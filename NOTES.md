@@ -18,3 +18,23 @@
 4. A merge loses no count, and every template ID that I was ever given still works.
 5. A surge is a rise in a template's share of the traffic, so doubling everything flags nothing.
 6. Only shippers add lines, only engineers and maintainers read them, and only maintainers pin and merge.
+
+## Other rules
+- Words are separated by white space and ``= , ; ( ) [ ] { } < > | ? & "``. `:` and `'` separate too, except inside a word.
+- A line has at most 128 words. The last one holds the rest of a longer line.
+- Only lines with the same number of words share a template, and only such templates can be merged.
+- Spacing and punctuation don't affect matching. A template shows those of its first line.
+- A word with a digit is a blank from the start, shown as `<#>`. So statuses 200 and 500 share a template, and differ in its common values.
+- A line stays with the first template that ever covered it, or with what that was merged into.
+- A line that none covers widens the closest unpinned template, if that keeps two fixed words for each `<*>`. Otherwise it starts a new one.
+- An alarm word, such as "error" or "failed", never goes in a blank unless a maintainer's merge put one there. src/pattern.stet lists them.
+- A pinned template still takes the lines that it covers. It can't be merged away, and can only take in a template that it already covers.
+- An old ID acts as its survivor in every route, including a pin or a merge. Merging a template into itself changes nothing.
+- After a merge, reports on earlier periods show the merged template too.
+- A line is counted at its own timestamp, however far in the past or the future.
+- A period has to start and end on a whole minute, or on a whole `step` in UTC. A series has at most 20,000 steps. Two periods may overlap or differ in length.
+- "Appeared" and "vanished" look only at the two periods, and one line is enough. So if a period has no traffic, everything in the other is listed.
+- Each list in a report starts with the templates whose share moved the most.
+- A value of over 200 bytes is tallied by its first 200 and "…". The line itself keeps all of it.
+- A batch that needs over 10 s of CPU time gets 422, and has to be sent in smaller parts. That happens once there are thousands of long templates made from a tiny vocabulary.
+- The server won't start unless all three roles have tokens, and no token has two roles.
