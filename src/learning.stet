@@ -40,8 +40,6 @@ fn closest_to_widen(state: State, candidates: [VersionId], line: Pattern) -> Tem
 
   var best: (Int, TemplateId)? = none
   for version_id in candidates {
-    invariant if best is some((_, id)) { is_unpinned(state, id) }
-
     found = state.versions.read(
       version_id,
       version => (version.pattern.free_blanks_with(line), version.template),

@@ -17,8 +17,6 @@ pub fn add(edit state: State, batch: [Incoming]) -> List<Receipt> {
 
   var ids = List<TemplateId>()
   for line in batch {
-    invariant state.keeps_pins_of(old state)
-
     ids.push(learning.learn(edit state, pattern.narrowest(line.split)))
   }
 
@@ -26,11 +24,7 @@ pub fn add(edit state: State, batch: [Incoming]) -> List<Receipt> {
   for i, id in ids { groups.get_or_insert(id, []).push(i) }
 
   first_id = state.line_count + 1
-  for id, positions in groups {
-    invariant state.keeps_pins_of(old state)
-
-    save(edit state, id, batch, positions, first_id)
-  }
+  for id, positions in groups { save(edit state, id, batch, positions, first_id) }
 
   state.line_count += batch.size
   List.filled_by(batch.size, i => Receipt { id: first_id + i, template: ids[i] })

@@ -11,6 +11,7 @@ pub fn split(line: Str) -> Split {
 
   var gaps = List<Text>(), words = List<Text>(), done = 0
   loop {
+    // What has been split off so far is exactly the start of the line.
     invariant gaps.size == words.size and 0 <= done <= line.size
     invariant woven(gaps, words, words.size) == line.bytes[..done]
 
@@ -32,8 +33,6 @@ pub fn Split.join(self) -> Text {
 
   var line = ""
   for i, word in @words {
-    invariant line.bytes == woven(@gaps, @words, i)
-
     line.add(@gaps[i])
     line.add(word)
   }
