@@ -34,7 +34,7 @@
 - A line is counted at its own timestamp, however far in the past or the future.
 - A period has to start and end on a whole minute, or on a whole `step` in UTC. A series has at most 20,000 steps. Two periods may overlap or differ in length.
 - "Appeared" and "vanished" look only at the two periods, and one line is enough. So if a period has no traffic, everything in the other is listed.
-- Each list in a report starts with the templates whose share moved the most.
+- Each list in a report starts with the templates whose share moved the most. Moves are compared exactly, and of equal ones the lower ID comes first.
 - A value of over 200 bytes is tallied by its first 200 and "…". The line itself keeps all of it.
 - A batch that needs over 10 s of CPU time gets 422, and has to be sent in smaller parts. That happens once there are thousands of long templates made from a tiny vocabulary.
 - The server won't start unless all three roles have tokens, and no token has two roles.

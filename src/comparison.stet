@@ -7,6 +7,7 @@ import ./access { Reader }
 import ./counts
 import ./inputs { PageSize }
 import ./periods { Period }
+import ./ranking { Shift }
 import ./state { database, State, TemplateId }
 import ./verdicts { Count, Factor, Share }
 
@@ -40,8 +41,6 @@ fn show(_: Reader, request: Request, wanted: Wanted) -> Report {
   database.read(request, state => compare(state, before, after, wanted.factor, wanted.limit))
 }
 
-data Shift { id: TemplateId, before: Share, after: Share }
-
 fn compare(state: State, before: Period, after: Period, factor: Factor, limit: PageSize) -> Report {
   (earlier, later) = (counts.by_template(state, before), counts.by_template(state, after))
   (lines_before, lines_after) = (earlier.values().sum(), later.values().sum())
@@ -69,10 +68,8 @@ fn compare(state: State, before: Period, after: Period, factor: Factor, limit: P
   }
 }
 
-// Puts the templates whose share of the traffic has moved the most first, so that a rare message
-// that went from one line to three doesn't bury a flood.
 fn largest(state: State, take shifts: List<Shift>, limit: PageSize) -> Findings {
-  shifts.sort_by(shift => (-(fraction(shift.after) - fraction(shift.before)).abs(), shift.id))
+  ranking.rank(edit shifts)
   Findings {
     total: shifts.size,
     templates: shifts.first_items(limit).map(shift => Finding {
@@ -82,8 +79,4 @@ fn largest(state: State, take shifts: List<Shift>, limit: PageSize) -> Findings 
       after: shift.after.count,
     }),
   }
-}
-
-fn fraction(share: Share) -> F64 {
-  if share.total == 0 { 0.0 } else { F64(share.count) / F64(share.total) }
 }

@@ -32,6 +32,16 @@ test "a release shows what appeared, vanished and surged" {
   })
 }
 
+// In floating point, 0.3 - 0.1 is a little less than 0.4 - 0.2.
+test "of two shares that moved equally, the lower id is listed first" {
+  with_server(() => {
+    _ = ship(traffic([("retry 1", 1), ("cache miss", 2), ("served page 1", 7)]), at: before_noon)
+    _ = ship(traffic([("cache miss", 4), ("retry 2", 3), ("served page 2", 3)]))
+    expect texts(compare_at_noon("&factor=2"), "surged") == ["retry <#>", "cache miss"]
+    expect texts(compare_at_noon("&limit=1"), "surged") == ["retry <#>"]
+  })
+}
+
 test "doubling everything flags nothing" {
   with_server(() => {
     usual = traffic([("served page 1", 90), ("cache warm", 9), ("retry 1", 1)])
@@ -44,9 +54,10 @@ test "doubling everything flags nothing" {
 
 test "when the logs stop, everything has vanished" {
   with_server(() => {
-    _ = ship(["served page 1", "cache warm"], at: before_noon)
+    _ = ship(["served page 1", "cache warm", "cache warm"], at: before_noon)
     report = compare_at_noon()
     expect report.int_at("lines_after") == 0 and report.int_at("vanished.total") == 2
+    expect texts(report, "vanished") == ["cache warm", "served page <#>"]
   })
 }
 
