@@ -2,6 +2,7 @@
 import time
 import server/saved_state { Tx }
 import server/store
+import ./bookkeeping
 import ./packing { Packed }
 import ./pattern { Pattern }
 import ./periods { Minute, Step }
@@ -166,6 +167,13 @@ pub State is saved_state.Stored {
 
     tx.guard_rule("every id leads to a template", keeps_ids)
 
+    ids_follow = merged.all_changes(before.merged, (_, was, now) => {
+      earlier = was else return true
+      now == after.current_id(earlier)
+    })
+
+    tx.guard_rule("an old id stays with the template that it was merged into", ids_follow)
+
     only_widens = templates.all_changes(before.templates, (id, was, _) => {
       earlier = was else return true
       templates.get(after.current_id(id)) is some(now) and now.pattern.covers(earlier.pattern)
@@ -178,5 +186,7 @@ pub State is saved_state.Stored {
       and templates.total_change(before.templates, template => template.count) == added
       and counts.total_change(before.counts, count => count) == added * Step.all.size
     tx.guard_rule("the counts add up to the lines", adds_up)
+    tx.guard_rule("a line is counted in its own buckets", bookkeeping.buckets_match(before, after))
+    tx.guard_rule("a template's total is of its own lines", bookkeeping.totals_match(before, after))
   }
 }

@@ -1,6 +1,7 @@
 // Each test breaks a rule in `State.rules` on purpose. The routes never do, so nothing else would
 // notice if a rule were weakened.
 import ./lines
+import ./merging
 import ./words
 
 fn add_line(edit state: State, text: Str) {
@@ -9,10 +10,15 @@ fn add_line(edit state: State, text: Str) {
   ])
 }
 
-// Returns the rule that the edit breaks. Of the two templates before it, the first is pinned.
+// Returns the rule that the edit breaks. Before it, template 1 is pinned, 2 and 3 are not, and
+// 4 has been merged into 3.
 fn broken_by(make_edit: fn(edit State)) -> Text? {
   var before = State {}
-  for text in ["user ann left", "disk 1 full"] { add_line(edit before, text) }
+  for text in ["user ann left", "disk 1 full", "link is up", "all is well"] {
+    add_line(edit before, text)
+  }
+
+  merging.merge(edit before, 4, 3)
   _ = before.templates.update(1, template => { template.is_pinned = true })
   var after = copy before, tx = saved_state.fake_tx("", Moment.epoch())
   make_edit(edit after)
@@ -26,7 +32,8 @@ fn rewrite(edit state: State, id: TemplateId, slot: pattern.Slot) {
   state.widen(id, changed)
 }
 
-test "adding a line and widening an unpinned template break no rule" {
+test "adding a line, and widening or merging an unpinned template, break no rule" {
+  expect broken_by(state => merging.merge(edit state, 3, 2)) is none
   expect broken_by(state => add_line(edit state, "user bo left")) is none
   expect broken_by(state => rewrite(edit state, 2, :value)) is none
 }
@@ -64,10 +71,52 @@ test "the counts add up to the lines" {
   expect broken_by(state => { state.line_count += 1 }) == rule
 }
 
+fn move_count(edit state: State, from: CountKey, to: CountKey) {
+  state.counts.put(from, (state.counts.get(from) else 0) - 1)
+  state.counts.put(to, (state.counts.get(to) else 0) + 1)
+}
+
+test "a line is counted in its own buckets" {
+  rule = "a line is counted in its own buckets"
+  (from, to): (CountKey, CountKey) = each(
+    ((1, 0, 2), (1, 0, 1)),  // another template
+    ((1, 0, 2), (1, 1, 2)),  // another minute
+    ((60, 0, 2), (60, 60, 2)),
+    ((1_440, 0, 2), (1_440, -1_440, 2)),
+    ((60, 0, 2), (1, 0, 2)),  // another step
+    ((1, 0, 2), (5, 0, 2)),
+  )
+
+  expect broken_by(state => move_count(edit state, from, to)) == rule
+  expect broken_by(state => {
+    add_line(edit state, "disk 2 full")
+    move_count(edit state, from, to)
+  }) == rule
+}
+
+test "a template's total is of its own lines" {
+  broken = broken_by(state => {
+    add_line(edit state, "disk 2 full")
+    _ = state.templates.update(2, it => { it.count -= 1 })
+    _ = state.templates.update(3, it => { it.count += 1 })
+  })
+
+  expect broken == "a template's total is of its own lines"
+}
+
+test "an old id stays with the template that it was merged into" {
+  rule = "an old id stays with the template that it was merged into"
+  expect broken_by(state => state.merged.put(4, 2)) == rule
+  expect broken_by(state => {
+    merging.merge(edit state, 3, 2)
+    state.merged.put(4, 1)
+  }) == rule
+}
+
 test "every id leads to a template" {
   rule = "every id leads to a template"
   expect broken_by(state => state.templates.remove(2)) == rule
-  expect broken_by(state => state.merged.put(3, 9)) == rule
+  expect broken_by(state => state.merged.put(5, 9)) == rule
   expect broken_by(state => state.merged.put(2, 1)) == rule
 }
 
