@@ -83,10 +83,10 @@ fn list_lines(_: Reader, request: Request, id: TemplateId, wanted: LinesWanted) 
   })
 }
 
-const before_any_timestamp = Moment.from_seconds(-100_000_000_000)
+const earliest_timestamp = time.Timestamp.parse("0000-01-01T00:00:00Z")
 
 fn start_of_page(state: State, wanted: LinesWanted) -> lines.Position {
-  id = wanted.cursor else return (wanted.from?.moment() else before_any_timestamp, 0)
+  id = wanted.cursor else return (wanted.from else earliest_timestamp, 0)
   last = error.check_field("cursor", state.lines.get(id), "must be a line's id")
-  (last.at.moment(), id)
+  (last.at, id)
 }

@@ -70,3 +70,15 @@ test "a template's lines are listed in time order, with those that were merged i
     expect engineer().get("/templates/1/lines?cursor=7").status() == 400
   })
 }
+
+test "lines that are a nanosecond apart are listed in time order" {
+  with_server(() => {
+    for nanos in [2, 1, 0] {
+      _ = ship(["tick"], at: "2027-03-01T12:00:00.00000000{nanos}Z")
+    }
+
+    expect listed("") == ([3, 2, 1], "null")
+    expect listed("cursor=2") == ([1], "null")
+    expect listed("from=2027-03-01T12:00:00.000000001Z") == ([2, 1], "null")
+  })
+}

@@ -63,14 +63,14 @@ pub fn values_in(state: State, id: TemplateId, split: Split) -> List<Text> {
 }
 
 // A place in the order that lines are listed in: by timestamp, and then by arrival.
-pub type Position = (Moment, LineId)
+pub type Position = (time.Timestamp, LineId)
 
 // The ids of a current template's first `limit` lines after `start`.
 pub fn ids_after(state: State, id: TemplateId, start: Position, limit: Int) -> List<LineId> {
   var found = List<Position>()
   for saved_id in state.ids_of(id) {
     rows = state.lines.all_by(it => it.template).under(saved_id).after((saved_id, start.0, start.1))
-    for row in rows.limit(limit) { found.push((row.value().at.moment(), row.key())) }
+    for row in rows.limit(limit) { found.push((row.value().at, row.key())) }
     found.sort()
     found.truncate(limit)
   }

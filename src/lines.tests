@@ -76,7 +76,7 @@ fn Model.check(self, state: State, period: Period) {
     expect state.current_id(id) == current
     own = @shipped.filter(sent => @now_called[sent.template] == current)
     expect state.template(current).count == own.size
-    expect ids_after(state, current, (Moment.from_seconds(-1_000_000), 0), 1_000).size == own.size
+    expect ids_after(state, current, (periods.start_of(-10_000), 0), 1_000).size == own.size
 
     var by_minute = Map<periods.Minute, Int>()
     for sent in own {

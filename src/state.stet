@@ -64,12 +64,10 @@ MergedIndexes is store.Indexes<TemplateId, TemplateId> {
   fn add_keys(edit self, _id: TemplateId, target: TemplateId) { @target.add(target) }
 }
 
-pub data LineIndexes { template: store.Index<(TemplateId, Moment, LineId)> }
+pub data LineIndexes { template: store.Index<(TemplateId, time.Timestamp, LineId)> }
 
 LineIndexes is store.Indexes<LineId, Line> {
-  fn add_keys(edit self, id: LineId, line: Line) {
-    @template.add((line.template, line.at.moment(), id))
-  }
+  fn add_keys(edit self, id: LineId, line: Line) { @template.add((line.template, line.at, id)) }
 }
 
 pub data CountIndexes { template: store.Index<(TemplateId, Int, Minute)> }
