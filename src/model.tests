@@ -1,0 +1,195 @@
+// What the server should answer, worked out from a plain list of what was shipped. It's written
+// from NOTES.md and README.md, and calls none of the server's code. Only the choice of a new line's
+// template is taken from the server, since learning.tests has a model of that.
+import json { Json }
+import time
+
+// `gaps[i]` comes before `words[i]`, and the last gap ends the line.
+pub data Message { gaps: List<Text>, words: List<Text> }
+
+pub fn Message.text(self) -> Text {
+  var text = copy @gaps[0]
+  for i, word in @words { text += word + @gaps[i + 1] }
+  text
+}
+
+// `template` is the id on its receipt.
+pub data Shipped { id: Int, message: Message, minute: Int, nanos: Int, template: Int }
+
+pub const nanos_in_minute = 60_000_000_000
+
+pub fn timestamp(minute: Int, nanos: Int = 0) -> time.Timestamp {
+  time.Timestamp.from_nanos(minute * nanos_in_minute + nanos)
+}
+
+// A template's word in each place, or `#` for a number, `_` for a value and `?` for anything.
+pub type Shape = List<Text>
+
+fn shape_of(message: Message) -> Shape {
+  message.words.map(word => if word.bytes.any(byte => byte.is_digit()) { "#" } else { copy word })
+}
+
+fn union(a: Shape, b: Shape) -> Shape {
+  List.filled_by(a.size, i => {
+    is_alarming = [a[i], b[i]].any(word => word == "error" or word == "?")
+    if a[i] == b[i] { copy a[i] } else if is_alarming { "?" } else { "_" }
+  })
+}
+
+fn is_blank(symbol: Str) -> Bool { ["#", "_", "?"].has(symbol) }
+
+// `now_called` has every id that was ever given out, and `pinned` has each pinned template's shape.
+pub data Model {
+  shipped: List<Shipped> = [],
+  now_called: Map<Int, Int> = Map(),
+  pinned: Map<Int, Shape> = Map(),
+}
+
+pub fn Model.current_ids(self) -> List<Int> { Set.of(@now_called.values()).keys().sorted() }
+
+// A current template's lines, in time order.
+pub fn Model.lines_of(self, id: Int) -> List<Shipped> {
+  @shipped
+    .filter(line => @now_called[line.template] == id)
+    .sorted_by(line => (line.minute, line.nanos, line.id))
+}
+
+// A template is never more general than its own lines need it to be.
+pub fn Model.shape(self, id: Int) -> Shape {
+  own = @lines_of(id)
+  var shape = shape_of(own[0].message)
+  for line in own { shape = union(shape, shape_of(line.message)) }
+  shape
+}
+
+pub fn Model.blanks(self, id: Int) -> List<Int> {
+  shape = @shape(id)
+  List.filled_by(shape.size, i => i).filter(i => is_blank(shape[i]))
+}
+
+pub fn Model.text(self, id: Int) -> Text {
+  first = @shipped.first_where(line => line.template == id) else panic("a template has a line")
+  shown = @shape(id).map(symbol => match symbol {
+    "#" => "<#>"
+    "_" | "?" => "<*>"
+    else => copy symbol
+  })
+
+  Message { gaps: first.message.gaps, words: shown }.text()
+}
+
+// Returns the code that the merge is refused with, if it is.
+pub fn Model.merge(edit self, source: Int, target: Int) -> Text? {
+  if source == target { return none }
+  (from, into) = (@shape(source), @shape(target))
+  if from.size != into.size { return "different_lengths" }
+  if @pinned.has(source) or (@pinned.has(target) and union(from, into) != into) { return "pinned" }
+  for _, edit id in @now_called {
+    if id == source { id = target }
+  }
+
+  none
+}
+
+pub fn Model.covered_by(self, target: Int) -> List<Int> {
+  wide = @shape(target)
+  @current_ids().filter(id => {
+    shape = @shape(id)
+    id != target and not @pinned.has(id) and shape.size == wide.size and union(wide, shape) == wide
+  })
+}
+
+pub data TemplateView is Json {
+  id: Int,
+  old_ids: List<Int>,
+  text: Text,
+  pinned: Bool,
+  count: Int,
+  first_seen: time.Timestamp,
+  last_seen: time.Timestamp,
+}
+
+pub fn Model.template_view(self, id: Int) -> TemplateView {
+  times = @lines_of(id).map(line => timestamp(line.minute, line.nanos))
+  TemplateView {
+    id,
+    old_ids: @now_called.keys().filter(other => other != id and @now_called[other] == id).sorted(),
+    text: @text(id),
+    pinned: @pinned.has(id),
+    count: times.size,
+    first_seen: times[0],
+    last_seen: times[times.size - 1],
+  }
+}
+
+pub data LineView is Json {
+  id: Int,
+  at: time.Timestamp,
+  text: Text,
+  template: Int,
+  values: List<Text>,
+}
+
+pub fn Model.line_views(self, template: Int) -> List<LineView> {
+  blanks = @blanks(template)
+  @lines_of(template).map(line => LineView {
+    id: line.id,
+    at: timestamp(line.minute, line.nanos),
+    text: line.message.text(),
+    template,
+    values: blanks.map(i => copy line.message.words[i]),
+  })
+}
+
+pub data Minutes { from: Int, to: Int }
+
+pub fn Model.count(self, id: Int, period: Minutes) -> Int {
+  @shipped.count(
+    line => @now_called[line.template] == id and period.from <= line.minute < period.to
+  )
+}
+
+pub data Finding is Json { template: Int, text: Text, before: Int, after: Int }
+pub data Findings is Json { total: Int, templates: List<Finding> }
+
+pub data Report is Json {
+  lines_before: Int,
+  lines_after: Int,
+  appeared: Findings,
+  vanished: Findings,
+  surged: Findings,
+}
+
+// `percent` is the factor, times 100.
+pub fn Model.report(self, before: Minutes, after: Minutes, percent: Int, limit: Int) -> Report {
+  lines_before = @shipped.count(line => before.from <= line.minute < before.to)
+  lines_after = @shipped.count(line => after.from <= line.minute < after.to)
+
+  // A share is a whole number of these parts of the traffic.
+  parts = max(lines_before, 1) * max(lines_after, 1)
+  var rows = List<(Finding, Int, Int)>()
+  for id in @current_ids() {
+    (was, now) = (@count(id, before), @count(id, after))
+    rows.push(
+      (
+        Finding { template: id, text: @text(id), before: was, after: now },
+        was * parts / max(lines_before, 1),
+        now * parts / max(lines_after, 1),
+      )
+    )
+  }
+
+  rows.sort_by(((finding, was, now)) => (-(now - was).abs(), finding.template))
+  Report {
+    lines_before,
+    lines_after,
+    appeared: findings(rows, limit, (was, now) => was == 0 and now > 0),
+    vanished: findings(rows, limit, (was, now) => was > 0 and now == 0),
+    surged: findings(rows, limit, (was, now) => was > 0 and now * 100 >= was * percent),
+  }
+}
+
+fn findings(rows: [(Finding, Int, Int)], limit: Int, is_listed: fn(Int, Int) -> Bool) -> Findings {
+  listed = rows.filter(((_, was, now)) => is_listed(was, now)).map(row => copy row.0)
+  Findings { total: listed.size, templates: copy listed.first_items(limit) }
+}
