@@ -115,6 +115,9 @@ test "the index finds what trying every template would, and no line changes its 
     if rng.below(10) == 0 {
       plain.pinned.add(id)
       _ = state.templates.update(id, template => { template.is_pinned = true })
+    } else if rng.below(10) == 0 and rng.choice(plain.pinned.keys()) is some(pinned) {
+      _ = plain.pinned.swap_remove(pinned)
+      _ = state.templates.update(pinned, template => { template.is_pinned = false })
     } else if rng.below(20) == 0 and other != id and not plain.pinned.has_any(Set.of([id, other])) {
       if plain.patterns[other].size != line.size { continue }
       plain.merge(other, id)

@@ -4,7 +4,8 @@ import server/access_test { Customer }
 import server/request_search
 import server/scenarios { Reply, TestClient, anonymous }
 import ./scenes {
-  batch, compare_at_noon, engineer, maintainer, merge_templates, ship, shipper, with_server,
+  batch, compare_at_noon, engineer, maintainer, merge_templates, ship, shipper, token_settings,
+  with_server,
 }
 
 with scenarios
@@ -43,6 +44,22 @@ test "each role can do just its own job" {
         .get("/templates")
         .status()
       == 401
+  })
+}
+
+test "the server won't start if a token has two roles, or a role has none" {
+  setting = each(
+    "SHIPPER_TOKENS=web:engineer-token-for-tests",
+    "SHIPPER_TOKENS=web:maintainer-token-for-tests",
+    "ENGINEER_TOKENS=ann:maintainer-token-for-tests",
+    "SHIPPER_TOKENS=",
+    "ENGINEER_TOKENS=",
+    "MAINTAINER_TOKENS=",
+  )
+
+  scenarios.run(main, autostart: false, settings: token_settings + [setting], () => {
+    ended = scenarios.run_command("")
+    expect ended.exit_code == 2 and ended.stderr.contains(setting.cut('=').0)
   })
 }
 

@@ -1,4 +1,7 @@
 import server/scenarios { power_loss, start }
+import ./learning
+import ./pattern
+import ./words
 import ./scenes { compare_at_noon, engineer, maintainer, merge_templates, ship, with_server }
 
 with scenarios
@@ -72,4 +75,15 @@ test "a merge takes in the other templates that it covers only if it's asked to"
     expect swept.json_at("old_ids") == "[2,3]" and swept.int_at("count") == 3
     expect swept.int_at("covered_left") == 0
   })
+}
+
+test "covered templates are merged a few at a time, oldest first" {
+  var state = State {}
+  for name in ["ann", "bo", "cy", "di", "ed"] {
+    _ = learning.learn(edit state, pattern.narrowest(words.split("hi {name}")))
+  }
+
+  merge(edit state, 1, 3)
+  expect merge_covered(edit state, 3, limit: 2) == 1 and state.old_ids(3) == [1, 2, 4]
+  expect merge_covered(edit state, 3, limit: 2) == 0 and state.old_ids(3) == [1, 2, 4, 5]
 }

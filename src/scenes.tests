@@ -3,7 +3,7 @@ import json { Json }
 import server/scenarios { Reply, TestClient, as_user }
 import ./main
 
-const token_settings: List<Str> = [
+pub const token_settings: List<Str> = [
   "SHIPPER_TOKENS=shipper:shipper-token-for-tests",
   "ENGINEER_TOKENS=engineer:engineer-token-for-tests",
   "MAINTAINER_TOKENS=maintainer:maintainer-token-for-tests",
