@@ -8,6 +8,7 @@ import ./access { Reader, Shipper }
 import ./inputs { PageSize }
 import ./lines
 import ./state { database, Line, LineId, State, TemplateId }
+import ./validity
 import ./words
 
 pub fn add_routes(edit router: http.Router<Text>) {
@@ -30,15 +31,21 @@ data Receipt is Json { id: LineId, template: TemplateId }
 data Receipts is Json { lines: List<Receipt> }
 
 fn add_lines(shipper: Shipper, request: Request, batch: Batch) -> Response {
-  incoming = request.compute(() => {
-    batch.lines.map(line => lines.Incoming { at: line.at, split: words.split(line.text) })
-  })
+  incoming = request.compute(() => split_lines(batch))
+  database.write(
+    request,
+    shipper.caller,
+    (state, _) => Created(save(edit state, incoming)).respond(),
+  )
+}
 
-  database.write(request, shipper.caller, (state, _) => {
-    saved = lines.add(edit state, incoming)
-    Created(Receipts { lines: saved.map(line => Receipt { id: line.id, template: line.template }) })
-      .respond()
-  })
+fn split_lines(batch: Batch) -> List<lines.Incoming> {
+  batch.lines.map(line => lines.Incoming { at: line.at, split: words.split(line.text) })
+}
+
+fn save(edit state: State, incoming: [lines.Incoming]) -> Receipts {
+  saved = lines.add(edit state, incoming)
+  Receipts { lines: saved.map(line => Receipt { id: line.id, template: line.template }) }
 }
 
 data LineView is Json {
@@ -62,7 +69,26 @@ fn view(state: State, id: LineId, line: Line) -> LineView {
 }
 
 fn show_line(_: Reader, request: Request, id: LineId) -> LineView {
-  database.read(request, state => view(state, id, error.found(state.lines.get(id))))
+  database.read(request, state => error.found(find_line(state, id)))
+}
+
+fn find_line(state: State, id: LineId) -> LineView? { view(state, id, try state.lines.get(id)) }
+
+// This is only here to be proved. It takes a batch through the steps of `add_lines`, and then one
+// of its lines through those of `show_line`, in any later state. The line comes back as it was
+// sent.
+fn ship_and_read(edit state: State, batch: Batch, position: Size, later: State) -> LineView? {
+  require position < batch.lines.size
+
+  claim if validity.is_valid(old state) and later.keeps_history_of(state) {
+    result is some(line)
+      and line.id == old state.line_count + 1 + position
+      and line.at == batch.lines[position].at
+      and line.text == batch.lines[position].text
+  }
+
+  receipts = save(edit state, split_lines(batch))
+  find_line(later, receipts.lines[position].id)
 }
 
 // `cursor` is the id of the last line on the page before, so it stays good across a merge.

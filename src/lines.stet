@@ -6,6 +6,7 @@ import ./packing
 import ./pattern
 import ./periods
 import ./state { Line, LineId, Seen, State, TemplateId }
+import ./validity { is_valid, is_versioned }
 import ./words { Split }
 
 pub data Incoming { at: time.Timestamp, split: Split }
@@ -14,24 +15,57 @@ pub data Receipt { id: LineId, template: TemplateId }
 // Learns from the whole batch first, so that each template's rows are then written just once.
 pub fn add(edit state: State, batch: [Incoming]) -> List<Receipt> {
   claim state.keeps_pins_of(old state)
+  claim if is_valid(old state) { is_valid(state) }
+
+  // Each line gets the next id, and is saved under it with its own time and text.
+  claim result.size == batch.size and state.line_count == old state.line_count + batch.size
+  claim every i in 0..batch.size { result[i].id == old state.line_count + 1 + i }
+  claim if is_valid(old state) {
+    every i in 0..batch.size { is_saved(state, result[i].id, batch[i]) }
+  }
 
   var ids = List<TemplateId>()
   for line in batch {
     ids.push(learning.learn(edit state, pattern.narrowest(line.split)))
   }
 
-  var groups = Map<TemplateId, List<Size>>()
-  for i, id in ids { groups.get_or_insert(id, []).push(i) }
-
+  groups = positions_of(ids)
   first_id = state.line_count + 1
-  for id, positions in groups { save(edit state, id, batch, positions, first_id) }
+  for id, positions in groups {
+    invariant state.keeps_pins_of(old state)
+    invariant if is_valid(old state) {
+      is_versioned(state) and every i in 0..batch.size {
+        _rest.has(ids[i]) or is_saved(state, first_id + i, batch[i])
+      }
+    }
+
+    save(edit state, id, batch, positions, first_id)
+  }
 
   state.line_count += batch.size
   List.filled_by(batch.size, i => Receipt { id: first_id + i, template: ids[i] })
 }
 
+// Where each id is in the list.
+fn positions_of(ids: [TemplateId]) -> Map<TemplateId, List<Size>> {
+  claim every i, id in ids { result.get(id) is some(positions) and positions.has(i) }
+
+  var groups = Map<TemplateId, List<Size>>()
+  for i, id in ids { groups.get_or_insert(id, []).push(i) }
+  groups
+}
+
 // Saves and counts the lines at `positions` in the batch, which all belong to one template.
 fn save(edit state: State, id: TemplateId, batch: [Incoming], positions: [Size], first_id: LineId) {
+  claim if is_versioned(old state) { is_versioned(state) }
+  claim if is_versioned(old state) {
+    every i in positions { i < batch.size and is_saved(state, first_id + i, batch[i]) }
+  }
+
+  claim every other: LineId {
+    if (old state).lines.row(other) is some(line) { state.lines.row(other) == line }
+  }
+
   var template = state.template(id)
   for i in positions {
     at = batch[i].at
@@ -53,6 +87,10 @@ fn save(edit state: State, id: TemplateId, batch: [Incoming], positions: [Size],
 }
 
 pub fn rebuild(state: State, line: Line) -> Split {
+  claim every split: Split {
+    if is_packed_as(state, line, split) { result == split }
+  }
+
   version = state.versions.get(line.version) else panic("no version is removed")
   packing.unpack(version.pattern, line.packed) else panic("a line was packed for its version")
 }
@@ -76,4 +114,17 @@ pub fn ids_after(state: State, id: TemplateId, start: Position, limit: Int) -> L
   }
 
   found.map(((_, line_id)) => line_id)
+}
+
+// Whether the row with this id holds just what came in.
+pub spec fn is_saved(state: State, id: Int, sent: Incoming) -> Bool {
+  Int.min_value() <= id <= Int.max_value()
+    and state.lines.row(id) is some(line)
+    and line.at == sent.at
+    and is_packed_as(state, line, sent.split)
+}
+
+pub spec fn is_packed_as(state: State, line: Line, split: Split) -> Bool {
+  state.versions.row(line.version) is some(version)
+    and packing.stands_for(version.pattern, line.packed, split)
 }

@@ -1,6 +1,7 @@
 // Merges one template into another. Its lines and counts stay saved under its old id, and reads
 // follow that to the survivor, so a merge is as quick after a billion lines as after ten.
 import ./state { State, TemplateId }
+import ./validity { is_valid }
 
 pub type Refusal = different_lengths | pinned
 
@@ -9,6 +10,7 @@ pub fn merge(edit state: State, source_id: TemplateId, target_id: TemplateId) {
   require source_id != target_id
 
   claim state.keeps_pins_of(old state)
+  claim if is_valid(old state) { is_valid(state) }
 
   // No line is lost from the totals, and the old id leads to the survivor.
   claim if succeeds {
@@ -56,6 +58,7 @@ fn covered_by(state: State, target_id: TemplateId) -> List<TemplateId> {
 // left.
 pub fn merge_covered(edit state: State, target_id: TemplateId, limit: Size) -> Int {
   claim state.keeps_pins_of(old state)
+  claim if is_valid(old state) { is_valid(state) }
 
   covered = covered_by(state, target_id)
   taken = covered.first_items(limit)

@@ -69,7 +69,7 @@ spec fn has_fixed_words(slots: [Slot], words: [Text]) -> Bool {
     and every i in 0..slots.size { slots[i].is_blank() or slots[i].fixed_word() == words[i] }
 }
 
-spec fn stands_for(pattern: Pattern, packed: Packed, line: Split) -> Bool {
+pub spec fn stands_for(pattern: Pattern, packed: Packed, line: Split) -> Bool {
   line.gaps == (packed.gaps else pattern.gaps)
     and line.words.size == pattern.slots.size
     and every i in 0..line.words.size { word_at(pattern.slots, packed.values, i) == line.words[i] }

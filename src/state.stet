@@ -7,6 +7,7 @@ import ./packing { Packed }
 import ./pattern { Pattern }
 import ./periods { Minute, Step }
 import ./tally { Tally }
+import ./validity
 import ./versions { Version, VersionId, Versions }
 
 // Lines and templates are each numbered from 1, in the order that they're made.
@@ -121,6 +122,16 @@ pub spec fn State.keeps_pins_of(self, earlier: State) -> Bool {
   }
 }
 
+// Every line and every version that `earlier` had is still there, unchanged.
+pub spec fn State.keeps_history_of(self, earlier: State) -> Bool {
+  every id: LineId {
+    if earlier.lines.row(id) is some(line) { @lines.row(id) == line }
+  }
+    and every id: VersionId {
+      if earlier.versions.row(id) is some(version) { @versions.row(id) == version }
+    }
+}
+
 pub State is saved_state.Stored {
   fn rules(before: State, after: State, edit tx: Tx) {
     State {
@@ -186,5 +197,10 @@ pub State is saved_state.Stored {
     tx.guard_rule("the counts add up to the lines", adds_up)
     tx.guard_rule("a line is counted in its own buckets", bookkeeping.buckets_match(before, after))
     tx.guard_rule("a template's total is of its own lines", bookkeeping.totals_match(before, after))
+
+    if not tx.skips_proof {
+      proved require if validity.is_valid(before) { validity.is_valid(after) }
+      proved require after.keeps_history_of(before)
+    }
   }
 }
