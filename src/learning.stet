@@ -2,13 +2,13 @@
 import ./pattern { Pattern }
 import ./state { State, Template, TemplateId }
 import ./tally { Tally }
-import ./validity { is_versioned }
+import ./validity { is_valid }
 import ./versions { VersionId }
 
 // Returns a current template that covers `line`, which is a line's narrowest pattern.
 pub fn learn(edit state: State, line: Pattern) -> TemplateId {
   claim state.keeps_pins_of(old state)
-  claim if is_versioned(old state) { is_versioned(state) }
+  claim if is_valid(old state) { is_valid(state) }
 
   candidates = versions.candidates(state.versions, line)
   if first_to_cover(state, candidates, line) is some(id) { return state.current_id(id) }

@@ -6,7 +6,7 @@ import ./packing
 import ./pattern
 import ./periods
 import ./state { Line, LineId, Seen, State, TemplateId }
-import ./validity { is_valid, is_versioned }
+import ./validity { is_valid }
 import ./words { Split }
 
 pub data Incoming { at: time.Timestamp, split: Split }
@@ -34,7 +34,7 @@ pub fn add(edit state: State, batch: [Incoming]) -> List<Receipt> {
   for id, positions in groups {
     invariant state.keeps_pins_of(old state)
     invariant if is_valid(old state) {
-      is_versioned(state) and every i in 0..batch.size {
+      is_valid(state) and every i in 0..batch.size {
         _rest.has(ids[i]) or is_saved(state, first_id + i, batch[i])
       }
     }
@@ -57,8 +57,8 @@ fn positions_of(ids: [TemplateId]) -> Map<TemplateId, List<Size>> {
 
 // Saves and counts the lines at `positions` in the batch, which all belong to one template.
 fn save(edit state: State, id: TemplateId, batch: [Incoming], positions: [Size], first_id: LineId) {
-  claim if is_versioned(old state) { is_versioned(state) }
-  claim if is_versioned(old state) {
+  claim if is_valid(old state) { is_valid(state) }
+  claim if is_valid(old state) {
     every i in positions { i < batch.size and is_saved(state, first_id + i, batch[i]) }
   }
 

@@ -18,6 +18,22 @@ pub fn merge(edit state: State, source_id: TemplateId, target_id: TemplateId) {
       and state.merged.row(source_id) == target_id
   }
 
+  // So does every id that the source had gathered, and no other id moves.
+  claim if succeeds and is_valid(old state) {
+    every id: TemplateId {
+      was = (old state).current_id(id)
+      state.current_id(id) == if was == source_id { target_id } else { was }
+    }
+  }
+
+  claim every id: TemplateId {
+    id == source_id or id == target_id or state.templates.row(id) == (old state).templates.row(id)
+  }
+
+  // It's refused just when it should be, and then changes nothing.
+  claim fails == is_refused(old state, source_id, target_id)
+  claim if fails { identical(state, old state) }
+
   source = state.template(source_id)
   var target = state.template(target_id)
   wide = target.pattern.widened(source.pattern) else fail Refusal.different_lengths
@@ -31,8 +47,28 @@ pub fn merge(edit state: State, source_id: TemplateId, target_id: TemplateId) {
   state.templates.remove(source_id)
   if wide != target.pattern { state.widen(target_id, wide) }
 
-  for id in state.ids_of(source_id) { state.merged.put(id, target_id) }
+  repoint(edit state, source_id, target_id)
+  merge_tallies(edit state, source_id, target_id)
+}
 
+fn repoint(edit state: State, source_id: TemplateId, target_id: TemplateId) {
+  claim every id: TemplateId {
+    was = (old state).merged.row(id)
+    state.merged.row(id) == if id == source_id or was == source_id { some(target_id) } else { was }
+  }
+
+  ids = state.ids_of(source_id)
+  for done, id in ids {
+    invariant every other: TemplateId {
+      state.merged.row(other)
+        == if ids[..done].has(other) { some(target_id) } else { (old state).merged.row(other) }
+    }
+
+    state.merged.put(id, target_id)
+  }
+}
+
+fn merge_tallies(edit state: State, source_id: TemplateId, target_id: TemplateId) {
   var tallies = state.tallies_of(target_id)
   for word, tally in state.tallies_of(source_id) { tallies[word].merge(tally) }
   state.tallies.put(target_id, tallies)
@@ -58,12 +94,13 @@ fn covered_by(state: State, target_id: TemplateId) -> List<TemplateId> {
 // left.
 pub fn merge_covered(edit state: State, target_id: TemplateId, limit: Size) -> Int {
   claim state.keeps_pins_of(old state)
-  claim if is_valid(old state) { is_valid(state) }
+  claim if is_valid(old state) { is_valid(state) and state.keeps_ids_of(old state) }
 
   covered = covered_by(state, target_id)
   taken = covered.first_items(limit)
   for id in taken {
     invariant state.keeps_pins_of(old state)
+    invariant if is_valid(old state) { is_valid(state) and state.keeps_ids_of(old state) }
 
     merge(edit state, id, target_id) catch _ {
       panic("a covered template that isn't pinned can be merged")
@@ -74,3 +111,11 @@ pub fn merge_covered(edit state: State, target_id: TemplateId, limit: Size) -> I
 }
 
 spec fn count_of(state: State, id: TemplateId) -> Int { state.templates.row(id)?.count else 0 }
+
+spec fn is_refused(state: State, source_id: TemplateId, target_id: TemplateId) -> Bool {
+  source = state.templates.row(source_id) else return true
+  target = state.templates.row(target_id) else return true
+  source.pattern.slots.size != target.pattern.slots.size
+    or source.is_pinned
+    or (target.is_pinned and not target.pattern.covers(source.pattern))
+}

@@ -89,7 +89,13 @@ pub fn State.old_ids(self, id: TemplateId) -> List<TemplateId> {
 }
 
 // Every id that a current template's lines and counts may be saved under.
-pub fn State.ids_of(self, id: TemplateId) -> List<TemplateId> { [id] + @old_ids(id) }
+pub fn State.ids_of(self, id: TemplateId) -> List<TemplateId> {
+  claim every other: TemplateId {
+    result.has(other) == (other == id or @merged.row(other) == id)
+  }
+
+  [id] + @old_ids(id)
+}
 
 // For an id that came from the stored data, and not from a caller.
 pub fn State.template(self, id: TemplateId) -> Template {
@@ -130,6 +136,13 @@ pub spec fn State.keeps_history_of(self, earlier: State) -> Bool {
     and every id: VersionId {
       if earlier.versions.row(id) is some(version) { @versions.row(id) == version }
     }
+}
+
+// Every id that `earlier` had given out is still in use, and ids that stood for one template still
+// do.
+pub spec fn State.keeps_ids_of(self, earlier: State) -> Bool {
+  @last_template_id >= earlier.last_template_id
+    and every id: TemplateId { @current_id(id) == @current_id(earlier.current_id(id)) }
 }
 
 pub State is saved_state.Stored {
@@ -200,6 +213,7 @@ pub State is saved_state.Stored {
 
     if not tx.skips_proof {
       proved require if validity.is_valid(before) { validity.is_valid(after) }
+      proved require if validity.is_valid(before) { after.keeps_ids_of(before) }
       proved require after.keeps_history_of(before)
     }
   }

@@ -2,7 +2,7 @@
 // has every route prove that it stays so. Claims elsewhere can then start from a valid state.
 import ./state { State, TemplateId }
 
-pub spec fn is_valid(state: State) -> Bool { is_versioned(state) }
+pub spec fn is_valid(state: State) -> Bool { is_versioned(state) and has_every_id(state) }
 
 pub proof fn a_new_store_is_valid() { claim is_valid(State {}) }
 
@@ -16,3 +16,17 @@ pub spec fn is_versioned(state: State) -> Bool {
     }
   }
 }
+
+// The ids that have been given out are those from 1 to the last. Each is either a template's, or
+// points straight at one.
+pub spec fn has_every_id(state: State) -> Bool {
+  state.last_template_id >= 0 and every id: TemplateId {
+    is_given = 1 <= id <= state.last_template_id
+    match state.merged.row(id) {
+      some(target) => is_given and not is_current(state, id) and is_current(state, target)
+      none => is_given == is_current(state, id)
+    }
+  }
+}
+
+pub spec fn is_current(state: State, id: TemplateId) -> Bool { state.templates.row(id) is not none }
