@@ -1,16 +1,52 @@
 // How many lines each template has had, in each minute, hour and day.
+import ./census { filed }
 import ./periods { Minute, Period, Step }
 import ./state { State, TemplateId }
 
 // Counts one line for each of `minutes`.
 pub fn add(edit state: State, id: TemplateId, minutes: [Minute]) {
-  for step in Step.all {
-    var buckets = Map<Minute, Int>()
-    for minute in minutes { buckets.increment(step.bucket(minute)) }
-    for bucket, count in buckets {
-      key = (step.minutes, bucket, id)
-      state.counts.put(key, (state.counts.get(key) else 0) + count)
+  claim every step: Step, start: Minute, other: TemplateId {
+    filed(state, step, start, other)
+      == filed(old state, step, start, other)
+        + if other == id { minutes.count(minute => step.start_for(minute) == start) } else { 0 }
+  }
+
+  for step in Step.all { add_by(edit state, id, minutes, step) }
+}
+
+fn add_by(edit state: State, id: TemplateId, minutes: [Minute], step: Step) {
+  claim every any_step: Step, start: Minute, other: TemplateId {
+    filed(state, any_step, start, other)
+      == filed(old state, any_step, start, other)
+        + if other == id and any_step == step {
+          minutes.count(minute => step.start_for(minute) == start)
+        } else {
+          0
+        }
+  }
+
+  var buckets = Map<Minute, Int>()
+  for done, minute in minutes {
+    invariant every start: Minute {
+      (buckets.get(start) else 0) == minutes[..done].count(each => step.start_for(each) == start)
     }
+
+    buckets.increment(step.bucket(minute))
+  }
+
+  for bucket, count in buckets {
+    invariant every any_step: Step, start: Minute, other: TemplateId {
+      filed(state, any_step, start, other)
+        == filed(old state, any_step, start, other)
+          + if other == id and any_step == step and not _rest.has(start) {
+            buckets.get(start) else 0
+          } else {
+            0
+          }
+    }
+
+    key = (step.minutes, bucket, id)
+    state.counts.put(key, (state.counts.get(key) else 0) + count)
   }
 }
 

@@ -1,10 +1,11 @@
 // Saves lines under their templates, and rebuilds them.
 import time
+import ./census
 import ./counts
 import ./learning
 import ./packing
 import ./pattern
-import ./periods
+import ./periods { Minute, Step }
 import ./state { Line, LineId, Seen, State, TemplateId }
 import ./validity { is_valid }
 import ./words { Split }
@@ -62,12 +63,31 @@ fn save(edit state: State, id: TemplateId, batch: [Incoming], positions: [Size],
     every i in positions { i < batch.size and is_saved(state, first_id + i, batch[i]) }
   }
 
-  claim every other: LineId {
-    if (old state).lines.row(other) is some(line) { state.lines.row(other) == line }
-  }
+  claim state.keeps_history_of(old state)
 
+  minutes = positions.map(i => periods.minute_of(batch[i].at))
   var template = state.template(id)
-  for i in positions {
+  for done, i in positions {
+    invariant state.keeps_history_of(old state)
+    invariant if is_valid(old state) {
+      every j in positions[..done] { j < batch.size and is_saved(state, first_id + j, batch[j]) }
+    }
+
+    invariant every step: Step, start: Minute, other: TemplateId {
+      census.in_bucket(state, step, start, other)
+        == census.in_bucket(old state, step, start, other)
+          + if other == id {
+            minutes[..done].count(minute => step.start_for(minute) == start)
+          } else {
+            0
+          }
+    }
+
+    invariant every other: TemplateId {
+      census.in_all(state, other)
+        == census.in_all(old state, other) + if other == state.current_id(id) { done } else { 0 }
+    }
+
     at = batch[i].at
     packed = packing.pack(template.pattern, batch[i].split) else panic("a line fits its template")
     state.lines.insert(first_id + i, Line { at, template: id, version: template.version, packed })
@@ -76,8 +96,11 @@ fn save(edit state: State, id: TemplateId, batch: [Incoming], positions: [Size],
 
   template.count += positions.size
   state.templates.put(id, template)
-  counts.add(edit state, id, positions.map(i => periods.minute_of(batch[i].at)))
+  counts.add(edit state, id, minutes)
+  tally_words(edit state, id, batch, positions)
+}
 
+fn tally_words(edit state: State, id: TemplateId, batch: [Incoming], positions: [Size]) {
   var tallies = state.tallies_of(id)
   for word, edit tally in tallies {
     tally.add(positions.map(i => batch[i].split.words[word][..]))

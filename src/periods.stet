@@ -17,7 +17,13 @@ pub data Period { from: Minute, to: Minute } where from <= to
 // The buckets of one size that fill a period.
 pub data Span { step: Step, period: Period }
 
-pub fn minute_of(at: time.Timestamp) -> Minute { at.moment().seconds().floor_div(60) }
+pub fn minute_of(at: time.Timestamp) -> Minute {
+  claim result == whole_minutes(at)
+
+  at.moment().seconds().floor_div(60)
+}
+
+pub spec fn whole_minutes(at: time.Timestamp) -> Int { at.to_parts().0.floor_div(60) }
 
 pub fn start_of(minute: Minute) -> time.Timestamp {
   time.Timestamp.of(Moment.from_seconds(minute * 60))
@@ -26,8 +32,17 @@ pub fn start_of(minute: Minute) -> time.Timestamp {
 // The first minute of the bucket that holds `minute`.
 pub fn Step.bucket(self, minute: Minute) -> Minute {
   claim result <= minute < result + @minutes and result.floor_mod(@minutes) == 0
+  claim result == @start_for(minute)
 
   minute - minute.floor_mod(@minutes)
+}
+
+pub spec fn Step.start_for(self, minute: Int) -> Int {
+  match self {
+    :minute => minute
+    :hour => minute.floor_div(60) * 60
+    :day => minute.floor_div(1_440) * 1_440
+  }
 }
 
 // Fills a period with the largest buckets that fit, so that a long one takes few rows to add up.

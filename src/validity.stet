@@ -1,8 +1,12 @@
 // What's true of the stored data as a whole, for proofs. A new store is valid, and `State.rules`
 // has every route prove that it stays so. Claims elsewhere can then start from a valid state.
+import ./census
+import ./periods { Minute, Step }
 import ./state { State, TemplateId }
 
-pub spec fn is_valid(state: State) -> Bool { is_versioned(state) and has_every_id(state) }
+pub spec fn is_valid(state: State) -> Bool {
+  is_versioned(state) and has_every_id(state) and is_counted(state) and is_totaled(state)
+}
 
 pub proof fn a_new_store_is_valid() { claim is_valid(State {}) }
 
@@ -30,3 +34,17 @@ pub spec fn has_every_id(state: State) -> Bool {
 }
 
 pub spec fn is_current(state: State, id: TemplateId) -> Bool { state.templates.row(id) is not none }
+
+// Each bucket's count is the number of saved lines that belong in it.
+pub spec fn is_counted(state: State) -> Bool {
+  every step: Step, start: Minute, id: TemplateId {
+    census.filed(state, step, start, id) == census.in_bucket(state, step, start, id)
+  }
+}
+
+// Each template's total is the number of its saved lines, and no line is without a template.
+pub spec fn is_totaled(state: State) -> Bool {
+  every id: TemplateId {
+    (state.templates.row(id)?.count else 0) == census.in_all(state, id)
+  }
+}
