@@ -27,6 +27,10 @@ pub spec fn key_of(step: Step, line: Line) -> CountKey {
 
 // The lines whose own timestamps are in the period: those of one template, or with none, all.
 pub spec fn in_period(state: State, of: TemplateId?, period: Period) -> Int {
+  opaque
+
+  claim result >= 0
+
   state.lines.entries().count(((_, line)) => belongs(state, of, line) and is_during(period, line))
 }
 

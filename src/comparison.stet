@@ -4,12 +4,14 @@ import time
 import server/http { Request }
 import server/verbs { Verbs }
 import ./access { Reader }
+import ./census { in_period }
 import ./counts
 import ./inputs { PageSize }
 import ./periods { Period }
 import ./ranking { Shift }
 import ./state { database, State, TemplateId }
-import ./verdicts { Count, Factor, Share }
+import ./validity { is_valid }
+import ./verdicts { Count, Factor, Share, Verdict }
 
 pub fn add_routes(edit router: http.Router<Text>) { router.read("GET /compare", show) }
 
@@ -35,41 +37,87 @@ data Report is Json {
   surged: Findings,
 }
 
+data Question { before: Period, after: Period, factor: Factor, limit: PageSize }
+
 fn show(_: Reader, request: Request, wanted: Wanted) -> Report {
-  before = inputs.period("before_from", wanted.before_from, "before_to", wanted.before_to)
-  after = inputs.period("after_from", wanted.after_from, "after_to", wanted.after_to)
-  database.read(request, state => compare(state, before, after, wanted.factor, wanted.limit))
+  question = Question {
+    before: inputs.period("before_from", wanted.before_from, "before_to", wanted.before_to),
+    after: inputs.period("after_from", wanted.after_from, "after_to", wanted.after_to),
+    factor: wanted.factor,
+    limit: wanted.limit,
+  }
+
+  database.read(request, state => compare(state, question))
 }
 
-fn compare(state: State, before: Period, after: Period, factor: Factor, limit: PageSize) -> Report {
-  (earlier, later) = (counts.by_template(state, before), counts.by_template(state, after))
+fn compare(state: State, question: Question) -> Report {
+  claim if is_valid(state) {
+    result.lines_before == in_period(state, none, question.before)
+      and result.lines_after == in_period(state, none, question.after)
+      and is_right(state, question, :appeared, result.appeared)
+      and is_right(state, question, :vanished, result.vanished)
+      and is_right(state, question, :surged, result.surged)
+  }
+
+  earlier = counts.by_template(state, question.before)
+  later = counts.by_template(state, question.after)
   (lines_before, lines_after) = (earlier.values().sum(), later.values().sum())
-  var appeared = List<Shift>(), vanished = List<Shift>(), surged = List<Shift>()
-  for id in Set.of(earlier.keys() + later.keys()) {
-    shift = Shift {
+  var shifts = List<Shift>()
+  ids = Set.of(earlier.keys() + later.keys()).keys()
+  for done, id in ids {
+    invariant shifts.size == done and every i in 0..done { shifts[i].id == ids[i] }
+    invariant if is_valid(state) {
+      every shift in shifts { is_true(state, question, shift) }
+    }
+
+    prove counts.amount(earlier, id) == (earlier.get(id) else 0)
+      and counts.amount(later, id) == (later.get(id) else 0)
+    shifts.push(Shift {
       id,
       before: Share { count: earlier.get(id) else 0, total: lines_before },
       after: Share { count: later.get(id) else 0, total: lines_after },
-    }
-
-    match verdicts.judge(shift.before, shift.after, factor) else continue {
-      :appeared => appeared.push(shift)
-      :vanished => vanished.push(shift)
-      :surged => surged.push(shift)
-    }
+    })
   }
+
+  prove every id: TemplateId {
+    if is_valid(state) and verdict_for(state, question, id) is not none {
+      any shift in shifts { shift.id == id }
+    }
+  } by {
+    prove counts.amount(earlier, id) != 0 or counts.amount(later, id) != 0
+    prove earlier.has(id) or later.has(id)
+    prove ids.has(id)
+  }
+
+  prove shifts.all_distinct(shift => shift.id)
+  prove if is_valid(state) { are_true(state, question, shifts) }
 
   Report {
     lines_before,
     lines_after,
-    appeared: largest(state, appeared, limit),
-    vanished: largest(state, vanished, limit),
-    surged: largest(state, surged, limit),
+    appeared: findings(state, question, shifts, :appeared),
+    vanished: findings(state, question, shifts, :vanished),
+    surged: findings(state, question, shifts, :surged),
   }
 }
 
-fn largest(state: State, take shifts: List<Shift>, limit: PageSize) -> Findings {
-  ranking.rank(edit shifts)
+fn findings(state: State, question: Question, shifts: [Shift], verdict: Verdict) -> Findings {
+  claim if are_true(state, question, shifts) { is_right(state, question, verdict, result) }
+
+  var found =
+    shifts.filter(shift => verdicts.judge(shift.before, shift.after, question.factor) == verdict)
+  prove if are_true(state, question, shifts) { are_all_with(state, question, verdict, found) }
+  ranking.rank(edit found)
+  prove if are_true(state, question, shifts) { are_all_with(state, question, verdict, found) }
+  prove if are_true(state, question, shifts) { ranking.is_ranked(found) }
+  list = first_few(state, found, question.limit)
+  prove shows(list, found, question.limit)
+  list
+}
+
+fn first_few(state: State, shifts: [Shift], limit: PageSize) -> Findings {
+  claim shows(result, shifts, limit)
+
   Findings {
     total: shifts.size,
     templates: shifts.first_items(limit).map(shift => Finding {
@@ -79,4 +127,60 @@ fn largest(state: State, take shifts: List<Shift>, limit: PageSize) -> Findings 
       after: shift.after.count,
     }),
   }
+}
+
+// Whether a list of a report says just what the saved lines do.
+spec fn is_right(state: State, question: Question, verdict: Verdict, list: Findings) -> Bool {
+  any shifts: List<Shift> {
+    are_all_with(state, question, verdict, shifts)
+      and ranking.is_ranked(shifts)
+      and shows(list, shifts, question.limit)
+  }
+}
+
+spec fn shows(list: Findings, shifts: [Shift], limit: Int) -> Bool {
+  list.total == shifts.size
+    and list.templates.size == min(shifts.size, limit)
+    and every i, row in list.templates {
+      row.template == shifts[i].id
+        and row.before == shifts[i].before.count
+        and row.after == shifts[i].after.count
+    }
+}
+
+spec fn verdict_for(state: State, question: Question, id: TemplateId) -> Verdict? {
+  (was, was_out_of) =
+    (in_period(state, id, question.before), in_period(state, none, question.before))
+  (now, now_out_of) = (in_period(state, id, question.after), in_period(state, none, question.after))
+  if was == 0 {
+    return if now > 0 { :appeared } else { none }
+  }
+
+  if now == 0 { return :vanished }
+  if 100 * now * was_out_of >= question.factor.units * was * now_out_of { :surged } else { none }
+}
+
+spec fn is_true(state: State, question: Question, shift: Shift) -> Bool {
+  shift.before.count == in_period(state, shift.id, question.before)
+    and shift.before.total == in_period(state, none, question.before)
+    and shift.after.count == in_period(state, shift.id, question.after)
+    and shift.after.total == in_period(state, none, question.after)
+}
+
+spec fn are_true(state: State, question: Question, shifts: [Shift]) -> Bool {
+  shifts.all_distinct(shift => shift.id)
+    and every shift in shifts { is_true(state, question, shift) }
+    and every id: TemplateId {
+      verdict_for(state, question, id) is none or any shift in shifts { shift.id == id }
+    }
+}
+
+spec fn are_all_with(state: State, question: Question, verdict: Verdict, shifts: [Shift]) -> Bool {
+  shifts.all_distinct(shift => shift.id)
+    and every shift in shifts {
+      is_true(state, question, shift) and verdict_for(state, question, shift.id) == verdict
+    }
+    and every id: TemplateId {
+      verdict_for(state, question, id) != verdict or any shift in shifts { shift.id == id }
+    }
 }

@@ -8,11 +8,7 @@ pub data Shift { id: TemplateId, before: Share, after: Share }
 // that went from one line to three doesn't bury a flood. Of equal moves, the lower id comes first.
 pub fn rank(edit shifts: List<Shift>) {
   claim is_permutation(shifts, old shifts)
-  claim every j in 0..shifts.size {
-    every i in 0..j {
-      if have_same_totals(shifts[i], shifts[j]) { not outranks(shifts[j], shifts[i]) }
-    }
-  }
+  claim is_ranked(shifts)
 
   shifts.sort_by(shift => (-scaled_move(shift), shift.id))
 }
@@ -25,11 +21,19 @@ fn scaled_move(shift: Shift) -> i128 {
   max(after - before, before - after)
 }
 
-pub spec fn have_same_totals(a: Shift, b: Shift) -> Bool {
+pub spec fn is_ranked(shifts: [Shift]) -> Bool {
+  every j in 0..shifts.size {
+    every i in 0..j {
+      if have_same_totals(shifts[i], shifts[j]) { not outranks(shifts[j], shifts[i]) }
+    }
+  }
+}
+
+spec fn have_same_totals(a: Shift, b: Shift) -> Bool {
   a.before.total == b.before.total and a.after.total == b.after.total
 }
 
-pub spec fn outranks(a: Shift, b: Shift) -> Bool {
+spec fn outranks(a: Shift, b: Shift) -> Bool {
   (first, second) = (move_of(a), move_of(b))
   lead = first.top * second.bottom - second.top * first.bottom
   lead > 0 or (lead == 0 and a.id < b.id)
