@@ -1,5 +1,7 @@
 // Merges one template into another. Its lines and counts stay saved under its old id, and reads
 // follow that to the survivor, so a merge is as quick after a billion lines as after ten.
+import ./census { in_period }
+import ./periods { Period }
 import ./state { State, TemplateId }
 import ./validity { is_valid }
 
@@ -19,11 +21,22 @@ pub fn merge(edit state: State, source_id: TemplateId, target_id: TemplateId) {
   }
 
   // So does every id that the source had gathered, and no other id moves.
+  claim if succeeds and is_valid(old state) { moves_ids(old state, state, source_id, target_id) }
+
+  // In any period that a report asks about, the survivor has the lines of both. No other template's
+  // count changes, and nor does the traffic as a whole.
   claim if succeeds and is_valid(old state) {
-    every id: TemplateId {
-      was = (old state).current_id(id)
-      state.current_id(id) == if was == source_id { target_id } else { was }
+    every of: TemplateId?, period: Period {
+      in_period(state, of, period)
+        == if of == source_id {
+          0
+        } else {
+          in_period(old state, of, period)
+            + if of == target_id { in_period(old state, source_id, period) } else { 0 }
+        }
     }
+  } by {
+    counts_follow_ids(old state, state, source_id, target_id)
   }
 
   claim every id: TemplateId {
@@ -95,12 +108,14 @@ fn covered_by(state: State, target_id: TemplateId) -> List<TemplateId> {
 pub fn merge_covered(edit state: State, target_id: TemplateId, limit: Size) -> Int {
   claim state.keeps_pins_of(old state)
   claim if is_valid(old state) { is_valid(state) and state.keeps_ids_of(old state) }
+  claim if is_valid(old state) { moves_ids_only_to(old state, state, target_id) }
 
   covered = covered_by(state, target_id)
   taken = covered.first_items(limit)
   for id in taken {
     invariant state.keeps_pins_of(old state)
     invariant if is_valid(old state) { is_valid(state) and state.keeps_ids_of(old state) }
+    invariant if is_valid(old state) { moves_ids_only_to(old state, state, target_id) }
 
     merge(edit state, id, target_id) catch _ {
       panic("a covered template that isn't pinned can be merged")
@@ -118,4 +133,41 @@ spec fn is_refused(state: State, source_id: TemplateId, target_id: TemplateId) -
   source.pattern.slots.size != target.pattern.slots.size
     or source.is_pinned
     or (target.is_pinned and not target.pattern.covers(source.pattern))
+}
+
+spec fn moves_ids(
+  before: State,
+  after: State,
+  source_id: TemplateId,
+  target_id: TemplateId,
+) -> Bool {
+  every id: TemplateId {
+    was = before.current_id(id)
+    after.current_id(id) == if was == source_id { target_id } else { was }
+  }
+}
+
+spec fn moves_ids_only_to(before: State, after: State, target_id: TemplateId) -> Bool {
+  every id: TemplateId {
+    after.current_id(id) == before.current_id(id) or after.current_id(id) == target_id
+  }
+}
+
+proof fn counts_follow_ids(
+  before: State,
+  after: State,
+  source_id: TemplateId,
+  target_id: TemplateId,
+) {
+  require source_id != target_id, identical(after.lines, before.lines)
+  require moves_ids(before, after, source_id, target_id)
+  claim every of: TemplateId?, period: Period {
+    in_period(after, of, period)
+      == if of == source_id {
+        0
+      } else {
+        in_period(before, of, period)
+          + if of == target_id { in_period(before, source_id, period) } else { 0 }
+      }
+  }
 }
