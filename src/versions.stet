@@ -20,11 +20,32 @@ pub data VersionIndexes {
 
 pub VersionIndexes is store.Indexes<VersionId, Version> {
   fn add_keys(edit self, _id: VersionId, version: Version) {
+    claim every key: WordKey {
+      @word.has(key) == ((old @word).has(key) or has_word(version.pattern, key))
+    }
+
+    claim every size: Int {
+      @length.has(size) == ((old @length).has(size) or size == version.pattern.slots.size)
+    }
+
+    claim every size: Int {
+      @loose.has(size)
+        == ((old @loose).has(size)
+          or (size == version.pattern.slots.size and is_loose(version.pattern)))
+    }
+
     length = version.pattern.slots.size
     keys = word_keys(version.pattern)
     @length.add(length)
     if keys.is_empty() or not version.pattern.is_specific() { @loose.add(length) }
-    for key in take keys { @word.add(key) }
+    spec all_keys = keys
+    for done, key in take keys {
+      invariant every each: WordKey {
+        @word.has(each) == ((old @word).has(each) or all_keys[..done].has(each))
+      }
+
+      @word.add(key)
+    }
   }
 }
 
@@ -32,8 +53,34 @@ pub VersionIndexes is store.Indexes<VersionId, Version> {
 pub type WordKey = (Int, Int, Text)
 
 fn word_keys(pattern: Pattern) -> List<WordKey> {
+  claim every key: WordKey { result.has(key) == has_word(pattern, key) }
+  claim result.size == pattern.slots.count(slot => not slot.is_blank())
+
+  // A pattern that covers this one lacks its words only where it has a free blank.
+  claim every wider: Pattern {
+    if wider.covers(pattern) and not wider.slots.has(:anything) {
+      result.count(key => has_word(wider, key)) == wider.slots.count(slot => not slot.is_blank())
+        and result.count(key => not has_word(wider, key))
+          <= wider.slots.count(slot => slot is :value)
+    }
+  }
+
   var keys = List<WordKey>()
   for position, slot in pattern.slots {
+    invariant every key: WordKey {
+      keys.has(key) == (key.1 < position and has_word(pattern, key))
+    }
+
+    invariant keys.size == pattern.slots[..position].count(each => not each.is_blank())
+    invariant every wider: Pattern {
+      if wider.covers(pattern) and not wider.slots.has(:anything) {
+        keys.count(key => has_word(wider, key))
+            == wider.slots[..position].count(each => not each.is_blank())
+          and keys.count(key => not has_word(wider, key))
+            <= wider.slots[..position].count(each => each is :value)
+      }
+    }
+
     if slot.fixed_word() is some(word) {
       keys.push((pattern.slots.size, position, word.first_bytes(64)))
     }
@@ -48,6 +95,11 @@ fn word_keys(pattern: Pattern) -> List<WordKey> {
 // most a third of the line's fixed words. It then has one of any selection that's larger than that,
 // and the rarest words are the cheapest to look up.
 pub fn candidates(versions: Versions, line: Pattern) -> List<VersionId> {
+  claim result.is_sorted()
+  claim every id: VersionId {
+    if covers(versions, id, line) { result.has(id) }
+  }
+
   length = line.slots.size
   var keys = word_keys(line).map(key => (versions.count_by(it => it.word, key), key))
   keys.sort_by_int(((count, _)) => count)
@@ -56,12 +108,51 @@ pub fn candidates(versions: Versions, line: Pattern) -> List<VersionId> {
     return versions.all_with_key(it => it.length, length).keys()
   }
 
+  prove every wider: Pattern {
+    if wider.covers(line) and not is_loose(wider) {
+      any (_, key) in rarest { has_word(wider, key) }
+    }
+  } by {
+    prove keys.count(((_, key)) => has_word(wider, key))
+      == wider.slots.count(slot => not slot.is_blank())
+    prove keys.count(((_, key)) => not has_word(wider, key))
+      <= wider.slots.count(slot => slot is :value)
+    prove 3 * keys.count(((_, key)) => not has_word(wider, key)) <= keys.size and keys.size > 0
+    count_join(rarest, keys[rarest.size..], ((_, key)) => not has_word(wider, key))
+    prove rarest.count(((_, key)) => not has_word(wider, key)) < rarest.size
+  }
+
   var ids = versions.all_with_key(it => it.loose, length).keys()
-  for (count, key) in rarest {
+  for done, (count, key) in rarest {
+    invariant every id: VersionId {
+      if versions.row(id) is some(version) and version.pattern.covers(line) {
+        if is_loose(version.pattern)
+            or any (_, each) in rarest[..done] { has_word(version.pattern, each) } {
+          ids.has(id)
+        }
+      }
+    }
+
     if count > 0 { ids.append(versions.all_with_key(it => it.word, key).keys()) }
   }
 
   ids.sort()
   ids.dedup()
   ids
+}
+
+pub spec fn covers(versions: Versions, id: VersionId, line: Pattern) -> Bool {
+  versions.row(id) is some(version) and version.pattern.covers(line)
+}
+
+spec fn has_word(pattern: Pattern, key: WordKey) -> Bool {
+  (length, position, start) = key
+  length == pattern.slots.size
+    and 0 <= position < length
+    and pattern.slots[position].fixed_word() is some(word)
+    and word.first_bytes(64) == start
+}
+
+spec fn is_loose(pattern: Pattern) -> Bool {
+  pattern.slots.count(slot => not slot.is_blank()) == 0 or not pattern.is_specific()
 }
