@@ -1,4 +1,5 @@
 // Finds or makes the template for a line.
+import ./homes { is_home }
 import ./pattern { Pattern }
 import ./state { State, Template, TemplateId }
 import ./tally { Tally }
@@ -9,6 +10,11 @@ import ./versions { VersionId }
 pub fn learn(edit state: State, line: Pattern) -> TemplateId {
   claim state.keeps_pins_of(old state)
   claim if is_valid(old state) { is_valid(state) }
+  claim state.keeps_history_of(old state)
+  claim if is_valid(old state) { state.keeps_ids_of(old state) }
+
+  // The line goes to its home, which is made now if it had none.
+  claim if is_valid(old state) { is_home(state, line, result) }
 
   candidates = versions.candidates(state.versions, line)
   if first_to_cover(state, candidates, line) is some(id) { return state.current_id(id) }
@@ -17,19 +23,33 @@ pub fn learn(edit state: State, line: Pattern) -> TemplateId {
   wide =
     state.template(id).pattern.widened(line) else panic("a close template has the line's length")
   state.widen(id, wide)
+  prove if is_valid(old state) { homes.is_first_cover(state, line, state.versions.size()) }
   id
 }
 
 // Templates can come to overlap. A line stays with the one that covered it first, since moving to
 // another would look like a surge. That's why old versions are searched, even of merged templates.
 fn first_to_cover(state: State, candidates: [VersionId], line: Pattern) -> TemplateId? {
-  for id in candidates {
+  proved require candidates.is_sorted()
+  proved require every id: VersionId {
+    if versions.covers(state.versions, id, line) { candidates.has(id) }
+  }
+
+  claim match result {
+    some(id) => is_home(state, line, state.current_id(id))
+    none => is_new(state, line)
+  }
+
+  for done, id in candidates {
+    invariant every i in 0..done { not versions.covers(state.versions, candidates[i], line) }
+
     covering = state.versions.read(id, version => if version.pattern.covers(line) {
       some(version.template)
     } else {
       none
     }) else panic("no version is removed")
 
+    prove if covering is not none { homes.is_first_cover(state, line, id) }
     if covering is not none { return covering }
   }
 
@@ -61,11 +81,21 @@ spec fn is_unpinned(state: State, id: TemplateId) -> Bool {
   state.templates.row(id)?.is_pinned == false
 }
 
+spec fn is_new(state: State, line: Pattern) -> Bool {
+  every id: VersionId { not versions.covers(state.versions, id, line) }
+}
+
 fn create(edit state: State, line: Pattern) -> TemplateId {
+  claim if is_valid(old state) and is_new(old state, line) { is_home(state, line, result) }
+
   state.last_template_id += 1
   id = state.last_template_id
   version = state.add_version(id, line)
   state.templates.insert(id, Template { pattern: line, version })
   state.tallies.insert(id, List.filled(line.slots.size, Tally {}))
+  prove if is_valid(old state) and is_new(old state, line) {
+    homes.is_first_cover(state, line, version)
+  }
+
   id
 }

@@ -2,6 +2,7 @@
 import time
 import ./census
 import ./counts
+import ./homes { is_home }
 import ./learning
 import ./packing
 import ./pattern
@@ -25,9 +26,28 @@ pub fn add(edit state: State, batch: [Incoming]) -> List<Receipt> {
     every i in 0..batch.size { is_saved(state, result[i].id, batch[i]) }
   }
 
+  // Its receipt names its home.
+  claim if is_valid(old state) {
+    every i in 0..batch.size {
+      is_home(state, pattern.narrowest(batch[i].split), result[i].template)
+    }
+  }
+
   var ids = List<TemplateId>()
-  for line in batch {
+  for done, line in batch {
+    invariant state.keeps_pins_of(old state)
+      and state.keeps_history_of(old state)
+      and ids.size == done
+    invariant if is_valid(old state) {
+      is_valid(state)
+        and every i in 0..done { is_home(state, pattern.narrowest(batch[i].split), ids[i]) }
+    }
+
+    spec earlier = state
     ids.push(learning.learn(edit state, pattern.narrowest(line.split)))
+    prove if is_valid(old state) { homes.keeps_homes(earlier, state) } by {
+      homes.homes_are_kept(earlier, state)
+    }
   }
 
   groups = positions_of(ids)

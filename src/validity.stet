@@ -1,11 +1,16 @@
 // What's true of the stored data as a whole, for proofs. A new store is valid, and `State.rules`
 // has every route prove that it stays so. Claims elsewhere can then start from a valid state.
 import ./census
+import ./homes
 import ./periods { Minute, Step }
 import ./state { State, TemplateId }
 
 pub spec fn is_valid(state: State) -> Bool {
-  is_versioned(state) and has_every_id(state) and is_counted(state) and is_totaled(state)
+  homes.is_numbered(state)
+    and is_versioned(state)
+    and has_every_id(state)
+    and is_counted(state)
+    and is_totaled(state)
 }
 
 pub proof fn a_new_store_is_valid() { claim is_valid(State {}) }
