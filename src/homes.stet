@@ -1,10 +1,14 @@
 // Why the same line always goes to the same template, for proofs. A line's home is the template
 // whose version was the first to cover it. Versions never change, and new ones come last, so
 // nothing but a merge can give a line another home.
+import ./lines
 import ./packing
+import ./lines
+import ./packing { Packed }
 import ./pattern { Pattern }
 import ./state { Line, LineId, State, TemplateId }
 import ./versions { VersionId }
+import ./words { Split }
 
 // `line` is a line's narrowest pattern, and `id` is a template's current id.
 pub spec fn is_home(state: State, line: Pattern, id: TemplateId) -> Bool {
@@ -56,5 +60,60 @@ pub proof fn homes_are_kept(before: State, after: State) {
 
   prove every first: VersionId {
     if owner(before, first) is some(id) { owner(after, first) == after.current_id(id) }
+  }
+}
+
+// Every saved line is under its home, or under an id that has been merged into that.
+pub spec fn are_all_home(state: State) -> Bool {
+  every id: LineId {
+    if state.lines.row(id) is some(line) { is_at_home(state, line) }
+  }
+}
+
+pub spec fn is_at_home(state: State, line: Line) -> Bool {
+  opaque
+  state.versions.row(line.version) is not none
+    and if kind_of(state, line) is some(kind) {
+      is_home(state, kind, state.current_id(line.template))
+    }
+}
+
+// A saved line's narrowest pattern: its words, with a blank for each number.
+pub spec fn kind_of(state: State, line: Line) -> Pattern? {
+  narrowest_of((try state.versions.row(line.version)).pattern, line.packed)
+}
+
+pub fn narrowest_of(saved_under: Pattern, packed: Packed) -> Pattern? {
+  pattern.narrowest(try packing.unpack(saved_under, packed))
+}
+
+pub spec fn new_lines_are_home(before: State, after: State) -> Bool {
+  every id: LineId {
+    if before.lines.row(id) is none and after.lines.row(id) is some(line) {
+      is_at_home(after, line)
+    }
+  }
+}
+
+pub proof fn lines_stay_home(before: State, after: State) {
+  claim if is_numbered(before)
+      and is_numbered(after)
+      and after.keeps_history_of(before)
+      and after.keeps_ids_of(before)
+      and new_lines_are_home(before, after)
+      and are_all_home(before) {
+    are_all_home(after)
+  } by {
+    homes_are_kept(before, after)
+    prove every line: Line {
+      if is_at_home(before, line) { is_at_home(after, line) }
+    }
+  }
+}
+
+pub proof fn is_saved_at_home(state: State, line: Line, split: Split) {
+  require lines.is_packed_as(state, line, split)
+  claim if is_home(state, pattern.narrowest(split), state.current_id(line.template)) {
+    is_at_home(state, line)
   }
 }

@@ -33,6 +33,8 @@ pub fn add(edit state: State, batch: [Incoming]) -> List<Receipt> {
     }
   }
 
+  claim if is_valid(old state) { homes.new_lines_are_home(old state, state) }
+
   var ids = List<TemplateId>()
   for done, line in batch {
     invariant state.keeps_pins_of(old state)
@@ -60,7 +62,29 @@ pub fn add(edit state: State, batch: [Incoming]) -> List<Receipt> {
       }
     }
 
+    invariant every line_id: LineId {
+      if (old state).lines.row(line_id) is none and state.lines.row(line_id) is some(line) {
+        ids.get(line_id - first_id) == line.template
+      }
+    }
+
     save(edit state, id, batch, positions, first_id)
+  }
+
+  prove every line_id: LineId {
+    if is_valid(old state)
+        and (old state).lines.row(line_id) is none
+        and state.lines.row(line_id) is some(line) {
+      homes.is_at_home(state, line)
+    }
+  } by {
+    i = line_id - first_id
+    prove is_saved(state, first_id + i, batch[i])
+    prove is_home(state, pattern.narrowest(batch[i].split), ids[i])
+    prove state.current_id(ids[i]) == ids[i]
+    if state.lines.row(line_id) is some(saved) {
+      homes.is_saved_at_home(state, saved, batch[i].split)
+    }
   }
 
   state.line_count += batch.size
@@ -70,6 +94,9 @@ pub fn add(edit state: State, batch: [Incoming]) -> List<Receipt> {
 // Where each id is in the list.
 fn positions_of(ids: [TemplateId]) -> Map<TemplateId, List<Size>> {
   claim every i, id in ids { result.get(id) is some(positions) and positions.has(i) }
+  claim every id, positions in result {
+    every i in positions { ids.get(i) == id }
+  }
 
   var groups = Map<TemplateId, List<Size>>()
   for i, id in ids { groups.get_or_insert(id, []).push(i) }
@@ -84,11 +111,13 @@ fn save(edit state: State, id: TemplateId, batch: [Incoming], positions: [Size],
   }
 
   claim state.keeps_history_of(old state)
+  claim adds_only(old state, state, id, positions, first_id)
 
   minutes = positions.map(i => periods.minute_of(batch[i].at))
   var template = state.template(id)
   for done, i in positions {
     invariant state.keeps_history_of(old state)
+    invariant adds_only(old state, state, id, positions, first_id)
     invariant if is_valid(old state) {
       every j in positions[..done] { j < batch.size and is_saved(state, first_id + j, batch[j]) }
     }
@@ -170,4 +199,18 @@ pub spec fn is_saved(state: State, id: Int, sent: Incoming) -> Bool {
 pub spec fn is_packed_as(state: State, line: Line, split: Split) -> Bool {
   state.versions.row(line.version) is some(version)
     and packing.stands_for(version.pattern, line.packed, split)
+}
+
+spec fn adds_only(
+  before: State,
+  after: State,
+  id: TemplateId,
+  positions: [Size],
+  first_id: LineId,
+) -> Bool {
+  every line_id: LineId {
+    if before.lines.row(line_id) is none and after.lines.row(line_id) is some(line) {
+      line.template == id and any i in positions { line_id == first_id + i }
+    }
+  }
 }

@@ -3,6 +3,7 @@ import time
 import server/saved_state { Tx }
 import server/store
 import ./bookkeeping
+import ./homes
 import ./packing { Packed }
 import ./pattern { Pattern }
 import ./periods { Minute, Step }
@@ -215,6 +216,10 @@ pub State is saved_state.Stored {
       proved require if validity.is_valid(before) { validity.is_valid(after) }
       proved require if validity.is_valid(before) { after.keeps_ids_of(before) }
       proved require after.keeps_history_of(before)
+      proof homes.lines_stay_home(before, after)
+      proved require if validity.is_valid(before) and homes.are_all_home(before) {
+        homes.are_all_home(after)
+      }
     }
   }
 }

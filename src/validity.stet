@@ -13,7 +13,7 @@ pub spec fn is_valid(state: State) -> Bool {
     and is_totaled(state)
 }
 
-pub proof fn a_new_store_is_valid() { claim is_valid(State {}) }
+pub proof fn a_new_store_is_valid() { claim is_valid(State {}) and homes.are_all_home(State {}) }
 
 // Each template's pattern is saved under its version.
 pub spec fn is_versioned(state: State) -> Bool {
