@@ -1,4 +1,6 @@
 // The route that compares two periods.
+part proofs/doubling
+
 import json { Json }
 import time
 import server/http { Request }
@@ -6,10 +8,12 @@ import server/verbs { Verbs }
 import ./access { Reader }
 import ./census { in_period }
 import ./counts
+import ./homes
 import ./inputs { PageSize }
+import ./pattern { Slot }
 import ./periods { Period }
 import ./ranking { Shift }
-import ./state { database, State, TemplateId }
+import ./state { database, Line, State, TemplateId }
 import ./validity { is_valid }
 import ./verdicts { Count, Factor, Share, Verdict }
 
@@ -59,6 +63,20 @@ fn compare(state: State, question: Question) -> Report {
       and is_right(state, question, :surged, result.surged)
   }
 
+  // Doubling everything flags nothing, and nor does any other multiple, up or down. This is about
+  // the saved lines themselves, whatever was learned, pinned or merged while they came in.
+  claim every times: Int {
+    if is_valid(state)
+        and homes.are_all_home(state)
+        and times >= 1
+        and (repeats(state, question.before, question.after, times)
+          or repeats(state, question.after, question.before, times)) {
+      result.is_quiet()
+    }
+  } by {
+    repeats_get_no_verdict(state, question, times)
+  }
+
   earlier = counts.by_template(state, question.before)
   later = counts.by_template(state, question.after)
   (lines_before, lines_after) = (earlier.values().sum(), later.values().sum())
@@ -103,6 +121,9 @@ fn compare(state: State, question: Question) -> Report {
 
 fn findings(state: State, question: Question, shifts: [Shift], verdict: Verdict) -> Findings {
   claim if are_true(state, question, shifts) { is_right(state, question, verdict, result) }
+  claim if are_true(state, question, shifts) and result.total != 0 {
+    any id: TemplateId { verdict_for(state, question, id) == verdict }
+  }
 
   var found =
     shifts.filter(shift => verdicts.judge(shift.before, shift.after, question.factor) == verdict)
@@ -110,6 +131,10 @@ fn findings(state: State, question: Question, shifts: [Shift], verdict: Verdict)
   ranking.rank(edit found)
   prove if are_true(state, question, shifts) { are_all_with(state, question, verdict, found) }
   prove if are_true(state, question, shifts) { ranking.is_ranked(found) }
+  prove if are_true(state, question, shifts) and found.size > 0 {
+    verdict_for(state, question, found[0].id) == verdict
+  }
+
   list = first_few(state, found, question.limit)
   prove shows(list, found, question.limit)
   list
@@ -128,6 +153,29 @@ fn first_few(state: State, shifts: [Shift], limit: PageSize) -> Findings {
     }),
   }
 }
+
+spec fn Report.is_quiet(self) -> Bool {
+  @appeared.total == 0 and @vanished.total == 0 and @surged.total == 0
+}
+
+// Whether each kind of line is in `many` just `times` as often as in `few`. Lines are of one kind
+// if they have the same words, but for those with digits.
+spec fn repeats(state: State, few: Period, many: Period, times: Int) -> Bool {
+  lines = state.lines.entries()
+  every (_, line) in lines {
+    slots_of(state, line) is not none
+      and lines.count(
+        ((_, other)) => slots_of(state, other) == slots_of(state, line)
+          and census.is_during(many, other)
+      )
+        == times * lines.count(
+          ((_, other)) => slots_of(state, other) == slots_of(state, line)
+            and census.is_during(few, other)
+        )
+  }
+}
+
+spec fn slots_of(state: State, line: Line) -> List<Slot>? { homes.kind_of(state, line)?.slots }
 
 // Whether a list of a report says just what the saved lines do.
 spec fn is_right(state: State, question: Question, verdict: Verdict, list: Findings) -> Bool {

@@ -1,0 +1,93 @@
+// Why a template's count doubles if every kind of line does.
+part of comparison
+
+proof fn repeats_get_no_verdict(state: State, question: Question, times: Int) {
+  require homes.are_all_home(state), times >= 1
+  require repeats(state, question.before, question.after, times)
+    or repeats(state, question.after, question.before, times)
+
+  claim every id: TemplateId { verdict_for(state, question, id) is none } by {
+    if repeats(state, question.before, question.after, times) {
+      counts_repeat(state, id, question.before, question.after, times)
+      counts_repeat(state, none, question.before, question.after, times)
+    } else {
+      counts_repeat(state, id, question.after, question.before, times)
+      counts_repeat(state, none, question.after, question.before, times)
+    }
+  }
+}
+
+proof fn counts_repeat(state: State, of: TemplateId?, few: Period, many: Period, times: Int) {
+  require homes.are_all_home(state), repeats(state, few, many, times)
+  claim in_period(state, of, many) == times * in_period(state, of, few)
+
+  lines = state.lines.entries()
+  prove every (_, a) in lines {
+    every (_, b) in lines {
+      if slots_of(state, a) == slots_of(state, b) {
+        state.current_id(a.template) == state.current_id(b.template)
+      }
+    }
+  } by {
+    prove homes.is_at_home(state, a) and homes.is_at_home(state, b)
+    if homes.kind_of(state, a) is some(x)
+        and homes.kind_of(state, b) is some(y)
+        and x.slots == y.slots {
+      homes.a_line_has_one_home(state, x, y)
+    }
+  }
+
+  whole_kinds_repeat(
+    lines,
+    ((_, line)) => slots_of(state, line),
+    ((_, line)) => census.belongs(state, of, line),
+    ((_, line)) => census.is_during(few, line),
+    ((_, line)) => census.is_during(many, line),
+    times,
+  )
+}
+
+// What's true of each kind is true of any selection of whole kinds.
+proof fn whole_kinds_repeat<T: Exact, K: Exact>(
+  items: [T],
+  kind: fn(T) -> K,
+  is_chosen: fn(T) -> Bool,
+  in_few: fn(T) -> Bool,
+  in_many: fn(T) -> Bool,
+  times: Int,
+) {
+  require every a in items {
+    every b in items {
+      if kind(a) == kind(b) { is_chosen(a) == is_chosen(b) }
+    }
+  }
+
+  require every a in items {
+    items.count(b => kind(b) == kind(a) and in_many(b))
+      == times * items.count(b => kind(b) == kind(a) and in_few(b))
+  }
+
+  decreases items.size
+  claim items.count(a => is_chosen(a) and in_many(a))
+    == times * items.count(a => is_chosen(a) and in_few(a))
+
+  if items.size > 0 {
+    first = items[0]
+    rest = items.filter(a => kind(a) != kind(first))
+    prove rest.size < items.size
+    prove every a in rest {
+      rest.count(b => kind(b) == kind(a) and in_many(b))
+          == items.count(b => kind(b) == kind(a) and in_many(b))
+        and rest.count(b => kind(b) == kind(a) and in_few(b))
+          == items.count(b => kind(b) == kind(a) and in_few(b))
+    }
+
+    whole_kinds_repeat(rest, kind, is_chosen, in_few, in_many, times)
+    prove items.count(a => is_chosen(a) and in_many(a))
+      == rest.count(a => is_chosen(a) and in_many(a))
+        + if is_chosen(first) { items.count(b => kind(b) == kind(first) and in_many(b)) } else { 0 }
+    prove items.count(a => is_chosen(a) and in_few(a))
+      == rest.count(a => is_chosen(a) and in_few(a))
+        + if is_chosen(first) { items.count(b => kind(b) == kind(first) and in_few(b)) } else { 0 }
+  }
+}
