@@ -6,4 +6,6 @@ limits src/main.stet
   may read $BACKUP_SENT
   // `including` lets an operator link a subfolder to another disk, which they name in MORE_DATA.
   may edit ($DATA or data) including $MORE_DATA
+  // A route has to take one of the callers in src/access.stet, and can't skip the proof of the rules.
+  only src/access may use http.SignedIn.admit, http.Anyone.admit, http.IfSignedIn.admit, http.Visitor.admit
   nobody may use saved_state.Tx.skip_proof

@@ -6,9 +6,9 @@ import server/config
 import server/http { SignedIn }
 import server/verbs
 
-const shipper_role = 0
-const engineer_role = 1
-const maintainer_role = 2
+pub const shipper_role = 0
+pub const engineer_role = 1
+pub const maintainer_role = 2
 
 pub type Tokens { shippers: config.Tokens, engineers: config.Tokens, maintainers: config.Tokens }
 

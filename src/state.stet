@@ -2,6 +2,7 @@
 import time
 import server/saved_state { Tx }
 import server/store
+import ./access
 import ./bookkeeping
 import ./homes
 import ./packing { Packed }
@@ -212,6 +213,19 @@ pub State is saved_state.Stored {
     tx.guard_rule("a line is counted in its own buckets", bookkeeping.buckets_match(before, after))
     tx.guard_rule("a template's total is of its own lines", bookkeeping.totals_match(before, after))
 
+    // A change with no caller has role 0 too.
+    is_shipper = tx.user_id != "" and tx.role == access.shipper_role
+    tx.guard_rule("only a shipper adds lines", is_shipper or line_count == before.line_count)
+
+    maintains_nothing = merged.all_changes(before.merged, (_, _, _) => false)
+      and templates.all_changes(before.templates, (_, was, now) => {
+        (was?.is_pinned else false) == (now?.is_pinned else false)
+      })
+
+    is_maintainer = tx.role == access.maintainer_role
+    tx.guard_rule("only a maintainer pins and merges", is_maintainer or maintains_nothing)
+
+    // These are proved of every route, and never run.
     if not tx.skips_proof {
       proved require if validity.is_valid(before) { validity.is_valid(after) }
       proved require if validity.is_valid(before) { after.keeps_ids_of(before) }

@@ -12,7 +12,11 @@ fn add_line(edit state: State, text: Str) {
 
 // Returns the rule that the edit breaks. Before it, template 1 is pinned, 2 and 3 are not, and
 // 4 has been merged into 3.
-fn broken_by(make_edit: fn(edit State)) -> Text? {
+fn broken_by(
+  make_edit: fn(edit State),
+  role: Int = access.maintainer_role,
+  user: Str = "ann",
+) -> Text? {
   var before = State {}
   for text in ["user ann left", "disk 1 full", "link is up", "all is well"] {
     add_line(edit before, text)
@@ -20,7 +24,7 @@ fn broken_by(make_edit: fn(edit State)) -> Text? {
 
   merging.merge(edit before, 4, 3)
   _ = before.templates.update(1, template => { template.is_pinned = true })
-  var after = copy before, tx = saved_state.fake_tx("", Moment.epoch())
+  var after = copy before, tx = saved_state.fake_tx(user, Moment.epoch(), role)
   make_edit(edit after)
   saved_state.run_rules(before, after, edit tx)
   tx.broken_rule.map(rule => "{rule.text()}")
@@ -34,7 +38,7 @@ fn rewrite(edit state: State, id: TemplateId, slot: pattern.Slot) {
 
 test "adding a line, and widening or merging an unpinned template, break no rule" {
   expect broken_by(state => merging.merge(edit state, 3, 2)) is none
-  expect broken_by(state => add_line(edit state, "user bo left")) is none
+  expect broken_by(state => add_line(edit state, "user bo left"), access.shipper_role) is none
   expect broken_by(state => rewrite(edit state, 2, :value)) is none
 }
 
@@ -123,4 +127,23 @@ test "every id leads to a template" {
 test "a template still covers its old lines" {
   expect broken_by(state => rewrite(edit state, 2, :word("one")))
     == "a template still covers its old lines"
+}
+
+test "only a shipper adds lines" {
+  (role, user) = each((access.engineer_role, "ann"), (access.maintainer_role, "ann"), (0, ""))
+  expect broken_by(state => add_line(edit state, "user bo left"), role, user)
+    == "only a shipper adds lines"
+}
+
+test "only a maintainer pins and merges" {
+  rule = "only a maintainer pins and merges"
+  role = each(access.shipper_role, access.engineer_role)
+  expect broken_by(state => merging.merge(edit state, 3, 2), role) == rule
+  for id in [1, 2] {
+    broken = broken_by(state => {
+      _ = state.templates.update(id, it => { it.is_pinned = not it.is_pinned })
+    }, role)
+
+    expect broken == rule
+  }
 }
