@@ -4,7 +4,8 @@ import ./state { CountKey, Line, State, TemplateId }
 
 // The lines of the template that now goes by `id`.
 pub spec fn in_all(state: State, id: TemplateId) -> Int {
-  state.lines.entries().count(((_, line)) => state.current_id(line.template) == id)
+  merged = state.merged
+  state.lines.entries().count(((_, line)) => (merged.row(line.template) else line.template) == id)
 }
 
 // The lines that were saved under `id`, in the bucket of this step that begins at `start`.

@@ -127,17 +127,10 @@ fn findings(state: State, question: Question, shifts: [Shift], verdict: Verdict)
 
   var found =
     shifts.filter(shift => verdicts.judge(shift.before, shift.after, question.factor) == verdict)
-  prove if are_true(state, question, shifts) { are_all_with(state, question, verdict, found) }
   ranking.rank(edit found)
   prove if are_true(state, question, shifts) { are_all_with(state, question, verdict, found) }
-  prove if are_true(state, question, shifts) { ranking.is_ranked(found) }
-  prove if are_true(state, question, shifts) and found.size > 0 {
-    verdict_for(state, question, found[0].id) == verdict
-  }
 
-  list = first_few(state, found, question.limit)
-  prove shows(list, found, question.limit)
-  list
+  first_few(state, found, question.limit)
 }
 
 fn first_few(state: State, shifts: [Shift], limit: PageSize) -> Findings {
@@ -161,23 +154,21 @@ spec fn Report.is_quiet(self) -> Bool {
 // Whether each kind of line is in `many` just `times` as often as in `few`. Lines are of one kind
 // if they have the same words, but for those with digits.
 spec fn repeats(state: State, few: Period, many: Period, times: Int) -> Bool {
-  lines = state.lines.entries()
-  every (_, line) in lines {
-    slots_of(state, line) is not none
-      and lines.count(
-        ((_, other)) => slots_of(state, other) == slots_of(state, line)
-          and census.is_during(many, other)
-      )
-        == times * lines.count(
-          ((_, other)) => slots_of(state, other) == slots_of(state, line)
-            and census.is_during(few, other)
-        )
+  every (_, line) in state.lines.entries() {
+    kind = slots_of(state, line)
+    kind is not none and of_kind(state, kind, many) == times * of_kind(state, kind, few)
   }
+}
+
+spec fn of_kind(state: State, kind: List<Slot>?, period: Period) -> Int {
+  state.lines.entries()
+    .count(((_, line)) => slots_of(state, line) == kind and census.is_during(period, line))
 }
 
 spec fn slots_of(state: State, line: Line) -> List<Slot>? { homes.kind_of(state, line)?.slots }
 
-// Whether a list of a report says just what the saved lines do.
+// Whether a list of a report says just what the saved lines do: it's the first few, in order, of
+// all the templates with that verdict.
 spec fn is_right(state: State, question: Question, verdict: Verdict, list: Findings) -> Bool {
   any shifts: List<Shift> {
     are_all_with(state, question, verdict, shifts)
@@ -196,6 +187,7 @@ spec fn shows(list: Findings, shifts: [Shift], limit: Int) -> Bool {
     }
 }
 
+// The verdict that a template's saved lines call for.
 spec fn verdict_for(state: State, question: Question, id: TemplateId) -> Verdict? {
   (was, was_out_of) =
     (in_period(state, id, question.before), in_period(state, none, question.before))
@@ -215,6 +207,7 @@ spec fn is_true(state: State, question: Question, shift: Shift) -> Bool {
     and shift.after.total == in_period(state, none, question.after)
 }
 
+// Whether these have true counts, and include once each template that should get a verdict.
 spec fn are_true(state: State, question: Question, shifts: [Shift]) -> Bool {
   shifts.all_distinct(shift => shift.id)
     and every shift in shifts { is_true(state, question, shift) }
@@ -223,6 +216,7 @@ spec fn are_true(state: State, question: Question, shifts: [Shift]) -> Bool {
     }
 }
 
+// The same for one verdict, with no other templates among them.
 spec fn are_all_with(state: State, question: Question, verdict: Verdict, shifts: [Shift]) -> Bool {
   shifts.all_distinct(shift => shift.id)
     and every shift in shifts {

@@ -2,8 +2,6 @@
 // whose version was the first to cover it. Versions never change, and new ones come last, so
 // nothing but a merge can give a line another home.
 import ./lines
-import ./packing
-import ./lines
 import ./packing { Packed }
 import ./pattern { Pattern }
 import ./state { Line, LineId, State, TemplateId }
@@ -23,6 +21,7 @@ pub spec fn is_first_cover(state: State, line: Pattern, first: VersionId) -> Boo
   }
 }
 
+// The template that a version's lines belong to now.
 pub spec fn owner(state: State, id: VersionId) -> TemplateId? {
   state.current_id((try state.versions.row(id)).template)
 }
@@ -53,14 +52,6 @@ pub proof fn homes_are_kept(before: State, after: State) {
   require is_numbered(before), is_numbered(after)
   require after.keeps_history_of(before), after.keeps_ids_of(before)
   claim keeps_homes(before, after)
-
-  prove every line: Pattern, first: VersionId {
-    if is_first_cover(before, line, first) { is_first_cover(after, line, first) }
-  }
-
-  prove every first: VersionId {
-    if owner(before, first) is some(id) { owner(after, first) == after.current_id(id) }
-  }
 }
 
 // Every saved line is under its home, or under an id that has been merged into that.
@@ -83,7 +74,8 @@ pub spec fn kind_of(state: State, line: Line) -> Pattern? {
   narrowest_of((try state.versions.row(line.version)).pattern, line.packed)
 }
 
-pub fn narrowest_of(saved_under: Pattern, packed: Packed) -> Pattern? {
+// Only proofs call this. It's ordinary code because all that it calls is.
+fn narrowest_of(saved_under: Pattern, packed: Packed) -> Pattern? {
   pattern.narrowest(try packing.unpack(saved_under, packed))
 }
 
@@ -105,9 +97,6 @@ pub proof fn lines_stay_home(before: State, after: State) {
     are_all_home(after)
   } by {
     homes_are_kept(before, after)
-    prove every line: Line {
-      if is_at_home(before, line) { is_at_home(after, line) }
-    }
   }
 }
 

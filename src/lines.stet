@@ -26,6 +26,12 @@ pub fn add(edit state: State, batch: [Incoming]) -> List<Receipt> {
     every i in 0..batch.size { is_saved(state, result[i].id, batch[i]) }
   }
 
+  // No other line is saved.
+  claim every id: LineId {
+    old state.line_count < id <= state.line_count
+      or state.lines.row(id) == (old state).lines.row(id)
+  }
+
   // Its receipt names its home.
   claim if is_valid(old state) {
     every i in 0..batch.size {
@@ -201,6 +207,7 @@ pub spec fn is_packed_as(state: State, line: Line, split: Split) -> Bool {
     and packing.stands_for(version.pattern, line.packed, split)
 }
 
+// Whether each new row is for one of `positions`, and is under this template.
 spec fn adds_only(
   before: State,
   after: State,

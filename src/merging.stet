@@ -39,6 +39,7 @@ pub fn merge(edit state: State, source_id: TemplateId, target_id: TemplateId) {
     counts_follow_ids(old state, state, source_id, target_id)
   }
 
+  // The other templates are left as they were.
   claim every id: TemplateId {
     id == source_id or id == target_id or state.templates.row(id) == (old state).templates.row(id)
   }

@@ -71,7 +71,6 @@ fn word_keys(pattern: Pattern) -> List<WordKey> {
       keys.has(key) == (key.1 < position and has_word(pattern, key))
     }
 
-    invariant keys.size == pattern.slots[..position].count(each => not each.is_blank())
     invariant every wider: Pattern {
       if wider.covers(pattern) and not wider.slots.has(:anything) {
         keys.count(key => has_word(wider, key))

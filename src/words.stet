@@ -11,8 +11,9 @@ pub fn split(line: Str) -> Split {
 
   var gaps = List<Text>(), words = List<Text>(), done = 0
   loop {
-    // What has been split off so far is exactly the start of the line.
     invariant gaps.size == words.size and 0 <= done <= line.size
+
+    // What has been split off so far is exactly the start of the line.
     invariant woven(gaps, words, words.size) == line.bytes[..done]
 
     start = end_of_run(line, done, of_separators: true)

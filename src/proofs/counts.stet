@@ -69,6 +69,7 @@ spec fn has_key(span: Span, key: CountKey) -> Bool {
 
 fn prefix(step: Step, start: Minute) -> store.Prefix<CountKey> { (step.minutes, start) }
 
+// The prover only sees how a part of a key compares with a whole one when it's asked by itself.
 proof fn keys_are_in_order(step: Step, start: Minute, key: CountKey) {
   claim prefix(step, start).follows(key)
     == (key.0 < step.minutes or (key.0 == step.minutes and key.1 < start))
