@@ -52,6 +52,17 @@ test "doubling everything flags nothing" {
   })
 }
 
+test "a list has 50 templates unless it's asked for up to 200" {
+  with_server(() => {
+    kinds = List.filled_by(201, i => "a".repeat(i + 1))
+    _ = ship(kinds.map(kind => kind[..]))
+    expect compare_at_noon().int_at("appeared.templates.size") == 50
+    longest = compare_at_noon("&limit=200")
+    expect texts(longest, "appeared") == kinds[..200] and longest.int_at("appeared.total") == 201
+    expect compare_at_noon("&limit=201").status() == 400
+  })
+}
+
 test "when the logs stop, everything has vanished" {
   with_server(() => {
     _ = ship(["served page 1", "cache warm", "cache warm"], at: before_noon)

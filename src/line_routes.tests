@@ -26,6 +26,15 @@ test "a bad batch is refused whole" {
   })
 }
 
+test "the longest line and the largest batch are accepted" {
+  with_server(() => {
+    longest = "a".repeat(65_536)
+    _ = ship([longest])
+    expect engineer().get("/lines/1").text_at("text") == longest
+    expect ship(List<Str>.filled(1_000, "fine")).int_at("lines.999.id") == 1_001
+  })
+}
+
 test "a line comes back exactly, even after its template has widened" {
   with_server(() => {
     first = "  user ann\tpaid  €5, thanks \r\n"

@@ -14,6 +14,11 @@ test "a long value is cut between characters" {
   expect tally_of([long, long + "b"]).ranked() == [("a{"é".repeat(99)}…", 2)]
 }
 
+test "a value of 200 bytes is kept whole" {
+  longest = "a".repeat(200)
+  expect tally_of([longest, longest + "b"]).ranked() == [(longest, 1), (longest + "…", 1)]
+}
+
 test "a common value outlasts a flood of unique ones" {
   var tally = Tally {}
   for i in 0..2_000 {

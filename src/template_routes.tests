@@ -52,6 +52,15 @@ test "a period that the counts can't answer exactly is refused" {
   })
 }
 
+test "a series has up to 20,000 steps" {
+  with_server(() => {
+    _ = ship(["tick"])
+    path = "/templates/1/counts?from=2027-03-01T00:00:00Z"
+    expect engineer().get("{path}&to=2027-03-14T21:20:00Z").int_at("counts.size") == 20_000
+    expect engineer().get("{path}&to=2027-03-14T21:21:00Z").text_at("error") == "too_long"
+  })
+}
+
 test "a blank's common values include those from before it was a blank" {
   with_server(() => {
     _ = ship(["user ann got 200", "user ann got 404"])
