@@ -9,6 +9,8 @@
   service has no need to, since a line joins any unpinned template that's close enough to it.
 - **Is there one stream of logs, or one for each application?** There is one. Every shipper feeds the
   same templates and the same traffic total, and every engineer can read every line.
+- **May a shipper learn anything from its receipts?** It can't read lines, but the IDs that it gets back
+  show how many lines there are, and whether its own fits a template that others' lines made.
 
 ## Rules that must always hold
 1. Every line that I shipped comes back exactly as I sent it, however its template has changed since.
@@ -17,6 +19,7 @@
 3. A template that I pinned never grows more general.
 4. A merge loses no count, and every template ID that I was ever given still works.
 5. A surge is a rise in a template's share of the traffic, so doubling everything flags nothing.
+   For that, the same line always goes to the same template.
 6. Only shippers add lines, only engineers and maintainers read them, and only maintainers pin and merge.
 
 ## Other rules

@@ -43,7 +43,7 @@ two logins are one template, `user <*> logged in from <#>`, whose share hasn't m
 | `GET /templates/:id` | engineer | A template's `text`, `count`, `first_seen`, `last_seen`, `pinned` and `old_ids` |
 | `GET /templates/:id/values` | engineer | Up to 20 common values for each blank. A count may be short by up to `undercount` |
 | `GET /templates/:id/counts?from&to&step` | engineer | Its count in each `minute` (the default), `hour` or `day` |
-| `GET /templates/:id/lines?from&cursor&limit` | engineer | Its lines, in time order |
+| `GET /templates/:id/lines?from&cursor&limit` | engineer | Its lines, in time order, and then in the order that they arrived |
 | `GET /compare?before_from&before_to&after_from&after_to&factor&limit` | engineer | What `appeared`, `vanished` and `surged`. A surge is a share of traffic that's at least `factor` (2) times what it was |
 | `PUT` or `DELETE /templates/:id/pin` | maintainer | Pins the template, or takes the pin off |
 | `POST /templates/:id/merge` | maintainer | Merges it `{"into": ID}`. With `"and_covered": true`, up to 5,000 others that the result covers are merged in too. `covered_left` says how many remain |
@@ -57,22 +57,47 @@ lines took about 75 seconds to ship, and comparing them took 12 ms.
 
 ## What's checked
 **Proved**
-- Any text that's split into words and packed under a pattern is rebuilt byte for byte. It can be
-  packed under any pattern that covers it, and a widened pattern covers both of those that it came from.
-- No route changes or removes a saved line, or any version of a pattern.
-- No route changes the pattern of a pinned template, or merges it away.
-- A merge adds the source's total to the survivor's, and points the source's ID at the survivor.
-- Given a template's counts and the two totals, it's reported as appeared, vanished or surged exactly
-  when it should be. A share that held steady or fell is never a surge, and multiplying all the counts
-  flags nothing.
-- The days, hours and minutes that a period is cut into cover each of its minutes once, and no other.
+- *Lines.* Each line of a batch gets the next ID, and no other line is saved. Reading that ID, then or
+  after any later changes, gives the line's own time and its exact text. No route changes or removes a
+  saved line, or any version of a pattern.
+- *Templates.* A line goes to the template whose pattern was the first ever to cover it, or to what
+  that was merged into. So the same line always goes to the same template.
+- *Counts.* Each saved minute, hour and day, and each template's total, is the number of saved lines
+  that belong in it.
+- *Reports.* Both totals are the number of lines whose timestamps are in the period. Each list is of
+  just the templates that appeared, vanished or surged, with their true counts and a true `total`. It's
+  in order of the move in share and then of ID, and is cut only at `limit`. A share that held steady or
+  fell is never a surge.
+- *Doubling.* If every line is in one period twice as often as in the other, or any other whole number
+  of times, the report flags nothing, whatever was learned, pinned or merged meanwhile.
+- *Merges.* The survivor gets the source's total, its count in every period, its ID and every ID that
+  it had gathered. No other template's count or ID moves. A merge of two templates is refused just when
+  they differ in length or it would change or remove a pinned one, and then changes nothing.
+- *IDs.* Every template ID that was given out leads to a template, and no route parts two IDs that
+  stood for one.
+- *Pins.* No route changes the pattern of a pinned template, or merges it away.
+
+**Where the proofs stop**
+- They start from a request that has been read, and end at a reply that has yet to be written as JSON.
+  The handlers' few lines in between are only tested, such as which period is "before". For lines, the
+  proof is of `ship_and_read`, which makes the same calls as the two handlers.
+- They're about calls that return. That a good request doesn't get a 500 is only tested.
+- Most start from a valid store (src/validity.stet and src/homes.stet). A new one is valid and every
+  route keeps it so, but nothing checks the rows that another release saved.
+- They take the toolchain's word for what its store does.
 
 **Checked at every change,** which is refused if it fails
-- The template totals and the counts over time each add up to the number of lines.
-- Every old ID leads to a template, which still covers the pattern that the ID had.
+- Each new line adds 1 to its own template's minute, hour and day, and no other bucket moves.
+- A template's total moves only by its own new lines and by the totals that are merged into it.
+- Every old ID follows its template, which still covers the pattern that the ID had.
+- Only a shipper adds lines, and only a maintainer pins or merges.
 
 **Only tested**
-- Choosing a line's template, and that the same line always goes to the same one.
-- Saving a line with the right version, finding it again, and adding up the counts for a period or
-  across merged IDs. These are compared with a plain list of what was shipped.
-- Common values and their `undercount`, roles, retries, and surviving crashes and disk faults.
+- Where words begin and end, and which template a line widens or starts if none covers it.
+- A template's text, `first_seen` and `last_seen`, a line's `values`, and which templates `and_covered` takes.
+- Finding the rows for a template's `counts` and `lines` routes, and paging.
+- Common values and their `undercount`.
+- Who may read, retries, callers at the same time, and surviving crashes and disk faults.
+
+src/histories.tests takes the server through random batches, pins, merges and restarts. It compares
+the replies with those that src/model.tests works out from a plain list of what was shipped.
