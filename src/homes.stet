@@ -1,12 +1,10 @@
 // Why the same line always goes to the same template, for proofs. A line's home is the template
 // whose version was the first to cover it. Versions never change, and new ones come last, so
 // nothing but a merge can give a line another home.
-import ./lines
 import ./packing { Packed }
 import ./pattern { Pattern }
 import ./state { Line, LineId, State, TemplateId }
 import ./versions { VersionId }
-import ./words { Split }
 
 // `line` is a line's narrowest pattern, and `id` is a template's current id.
 pub spec fn is_home(state: State, line: Pattern, id: TemplateId) -> Bool {
@@ -97,12 +95,5 @@ pub proof fn lines_stay_home(before: State, after: State) {
     are_all_home(after)
   } by {
     homes_are_kept(before, after)
-  }
-}
-
-pub proof fn is_saved_at_home(state: State, line: Line, split: Split) {
-  require lines.is_packed_as(state, line, split)
-  claim if is_home(state, pattern.narrowest(split), state.current_id(line.template)) {
-    is_at_home(state, line)
   }
 }

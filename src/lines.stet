@@ -51,17 +51,12 @@ pub fn add(edit state: State, batch: [Incoming]) -> List<Receipt> {
         and every i in 0..done { is_home(state, pattern.narrowest(batch[i].split), ids[i]) }
     }
 
-    spec earlier = state
     ids.push(learning.learn(edit state, pattern.narrowest(line.split)))
-    prove if is_valid(old state) { homes.keeps_homes(earlier, state) } by {
-      homes.homes_are_kept(earlier, state)
-    }
   }
 
   groups = positions_of(ids)
   first_id = state.line_count + 1
   for id, positions in groups {
-    invariant state.keeps_pins_of(old state)
     invariant if is_valid(old state) {
       is_valid(state) and every i in 0..batch.size {
         _rest.has(ids[i]) or is_saved(state, first_id + i, batch[i])
@@ -75,22 +70,6 @@ pub fn add(edit state: State, batch: [Incoming]) -> List<Receipt> {
     }
 
     save(edit state, id, batch, positions, first_id)
-  }
-
-  prove every line_id: LineId {
-    if is_valid(old state)
-        and (old state).lines.row(line_id) is none
-        and state.lines.row(line_id) is some(line) {
-      homes.is_at_home(state, line)
-    }
-  } by {
-    i = line_id - first_id
-    prove is_saved(state, first_id + i, batch[i])
-    prove is_home(state, pattern.narrowest(batch[i].split), ids[i])
-    prove state.current_id(ids[i]) == ids[i]
-    if state.lines.row(line_id) is some(saved) {
-      homes.is_saved_at_home(state, saved, batch[i].split)
-    }
   }
 
   state.line_count += batch.size

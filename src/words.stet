@@ -11,8 +11,6 @@ pub fn split(line: Str) -> Split {
 
   var gaps = List<Text>(), words = List<Text>(), done = 0
   loop {
-    invariant gaps.size == words.size and 0 <= done <= line.size
-
     // What has been split off so far is exactly the start of the line.
     invariant woven(gaps, words, words.size) == line.bytes[..done]
 

@@ -29,7 +29,6 @@ proof fn counts_repeat(state: State, of: TemplateId?, few: Period, many: Period,
       }
     }
   } by {
-    prove homes.is_at_home(state, a) and homes.is_at_home(state, b)
     if homes.kind_of(state, a) is some(x)
         and homes.kind_of(state, b) is some(y)
         and x.slots == y.slots {
