@@ -83,3 +83,20 @@ test "doubling everything flags nothing, even if templates come to overlap" {
     for list in ["appeared", "vanished", "surged"] { expect report.int_at("{list}.total") == 0 }
   })
 }
+
+test "a release that turns good news into bad shows it, in the usual log formats" {
+  (good, bad) = each(
+    ("INFO:root:payment sent to bank", "ERROR:root:payment sent to bank"),
+    ("production.INFO: payment to bank", "production.ERROR: payment to bank"),
+    ("\u{1b}[32mINFO\u{1b}[0m payment to bank", "\u{1b}[31mERROR\u{1b}[0m payment to bank"),
+    ("Starting the mail daemon...done", "Starting the mail daemon...failed"),
+    ("payment to bank status:ok", "payment to bank status:failed"),
+    (`{"log":"payment to bank sent\n"}`, `{"log":"payment to bank failed\n"}`),
+  )
+
+  with_server(() => {
+    _ = ship([good], at: before_noon)
+    _ = ship([good, bad])
+    expect compare_at_noon().int_at("appeared.total") == 1
+  })
+}
