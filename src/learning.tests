@@ -42,6 +42,50 @@ test "a failure gets a template of its own" {
   expect learn_all(edit state, lines) == [1, 1, 2]
 }
 
+// What may be written before and after a piece of news, in one word.
+const surroundings: List<(Text, Text)> = [
+  ("", ""),
+  ("", "."),
+  ("", ":root:mail"),
+  ("status:", ""),
+  ("daemon...", ""),
+  ("*", "*"),
+  ("app.", ".7"),
+  ("job-7-", ""),
+  ("DB_", "_CODE"),
+  ("", `\n`),
+  ("31m", "\u{1b}"),
+  ("é\u{a0}", "…"),
+  ("WARN:", ""),
+]
+
+const good_news: List<Text> = ["ok", "INFO", "terror", "errand", "err0r"]
+const bad_news: List<Text> = ["error", "ERROR", "Failed", "can't", "err"]
+
+test "lines that tell of different trouble never share a template" (seed: u64) {
+  var rng = random.new(seed), state = State {}, trouble_of = Map<TemplateId, List<Text>>()
+  for _ in 0..60 {
+    var line = "mail relay said this and that", trouble = List<Text>()
+    for _ in 0..2 {
+      (before, after) = surroundings[rng.below(surroundings.size)]
+      is_bad = rng.below(4) == 0
+      news = rng.choice(if is_bad { bad_news } else { good_news }) else panic("there's news")
+      line += " {before}{news}{after}"
+      trouble.push(if is_bad { news.lower_ascii() } else { "" })
+    }
+
+    expect trouble_of.get_or_insert(learn_all(edit state, [line])[0], trouble) == trouble
+  }
+}
+
+// Or else each new value would be reported as a new kind of message.
+test "a value beside an alarm word can still vary" {
+  var state = State {}
+  names = ["GET page /ann/alert", "GET page /bo/alert", "GET page /cy/ALERT"]
+  expect learn_all(edit state, names) == [1, 1, 1]
+  expect learn_all(edit state, ["timeout:30s", "timeout:45s"]) == [2, 2]
+}
+
 // A plain learner, which tries every template for every line. Its patterns are strings, with a
 // letter for each word, `!` for an alarm word, `#` for a number, `*` for a value and `?` for
 // anything.
