@@ -11,6 +11,9 @@
   same templates and the same traffic total, and every engineer can read every line.
 - **May a shipper learn anything from its receipts?** It can't read lines, but the IDs that it gets back
   show how many lines there are, and whether its own fits a template that others' lines made.
+- **Should templates from earlier releases give up their bad news?** Their blanks still take a word such
+  as `status:failed`, since moving those lines would break rule 5. They no longer widen. A new `DATA`
+  folder has none of them. The other way is to move the lines, and have one report with false changes.
 
 ## Rules that must always hold
 1. Every line that I shipped comes back exactly as I sent it, however its template has changed since.
@@ -30,7 +33,9 @@
 - A word with a digit is a blank from the start, shown as `<#>`. So statuses 200 and 500 share a template, and differ in its common values.
 - A line stays with the first template that ever covered it, or with what that was merged into.
 - A line that none covers widens the closest unpinned template, if that keeps two fixed words for each `<*>`. Otherwise it starts a new one.
-- An alarm word, such as "error" or "failed", never goes in a blank unless a maintainer's merge put one there. src/pattern.stet lists them.
+- An alarm word, such as "error" or "failed", never goes in a blank unless a maintainer's merge put one there. src/alarms.stet lists them.
+- One that's part of a longer word, as in `ERROR:root:mail`, `status:failed` or a colored `ERROR`, keeps lines apart too. The rest of that word may vary, and its blank is then shown as `<*:error>` or `<#:error>`. A part ends at anything but an ASCII letter, a digit or `'`, so `TimeoutError` has none.
+- Merging templates that differ in such parts makes one that takes any of them, in every blank. No line widens it after that.
 - A pinned template still takes the lines that it covers. It can't be merged away, and can only take in a template that it already covers.
 - An old ID acts as its survivor in every route, including a pin or a merge. Merging a template into itself changes nothing.
 - After a merge, reports on earlier periods show the merged template too.

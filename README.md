@@ -62,6 +62,8 @@ lines took about 75 seconds to ship, and comparing them took 12 ms.
   saved line, or any version of a pattern.
 - *Templates.* A line goes to the template whose pattern was the first ever to cover it, or to what
   that was merged into. So the same line always goes to the same template.
+- *Alarm words.* A line only widens a template that has the same alarm words in the same places, and the
+  wider pattern still has just those. Finding the alarm words in a line is only tested.
 - *Counts.* Each saved minute, hour and day, and each template's total, is the number of saved lines
   that belong in it.
 - *Reports.* Both totals are the number of lines whose timestamps are in the period. Each list is of

@@ -10,7 +10,7 @@ import ./census { in_period }
 import ./counts
 import ./homes
 import ./inputs { PageSize }
-import ./pattern { Slot }
+import ./pattern { InnerAlarms, Slot }
 import ./periods { Period }
 import ./ranking { Shift }
 import ./state { database, Line, State, TemplateId }
@@ -151,21 +151,27 @@ spec fn Report.is_quiet(self) -> Bool {
   @appeared.total == 0 and @vanished.total == 0 and @surged.total == 0
 }
 
-// Whether each kind of line is in `many` just `times` as often as in `few`. Lines are of one kind
-// if they have the same words, but for those with digits.
+// Lines are of one kind if they have the same words, but for those with digits, and the same alarm
+// words inside those.
+type Kind = (List<Slot>, List<InnerAlarms>?)
+
+// Whether each kind of line is in `many` just `times` as often as in `few`.
 spec fn repeats(state: State, few: Period, many: Period, times: Int) -> Bool {
   every (_, line) in state.lines.entries() {
-    kind = slots_of(state, line)
+    kind = kind_for(state, line)
     kind is not none and of_kind(state, kind, many) == times * of_kind(state, kind, few)
   }
 }
 
-spec fn of_kind(state: State, kind: List<Slot>?, period: Period) -> Int {
+spec fn of_kind(state: State, kind: Kind?, period: Period) -> Int {
   state.lines.entries()
-    .count(((_, line)) => slots_of(state, line) == kind and census.is_during(period, line))
+    .count(((_, line)) => kind_for(state, line) == kind and census.is_during(period, line))
 }
 
-spec fn slots_of(state: State, line: Line) -> List<Slot>? { homes.kind_of(state, line)?.slots }
+spec fn kind_for(state: State, line: Line) -> Kind? {
+  narrowest = try homes.kind_of(state, line)
+  (narrowest.slots, narrowest.inner_alarms)
+}
 
 // Whether a list of a report says just what the saved lines do: it's the first few, in order, of
 // all the templates with that verdict.

@@ -10,7 +10,10 @@ import ./scenes { engineer, maintainer, shipper, with_server }
 
 with scenarios
 
-const vocabulary: List<Text> = ["go", "go", "go", "go", "stop", "été", "7", "x9", "error", "*"]
+const vocabulary: List<Text> = [
+  "go", "go", "go", "go", "stop", "été", "7", "x9", "error", "*", "a:error", "error/b", "7-error",
+]
+
 const spacings: List<Text> = [" ", " ", " ", "  ", "=", "\t[", ": ", "> <"]
 
 // These are on both sides of 1970, of an hour and of a day.
@@ -116,8 +119,8 @@ fn merge(edit model: Model, id: Int, into: Int, and_covered: Bool) {
 fn take_step(edit model: Model, edit rng: random.Rng) {
   ids = model.now_called.keys()
   id = pick(edit rng, ids)
-  length = model.shape(model.now_called[id]).size
-  alike = ids.filter(other => model.shape(model.now_called[other]).size == length)
+  length = model.shape(model.now_called[id]).size()
+  alike = ids.filter(other => model.shape(model.now_called[other]).size() == length)
   match rng.below(16) {
     0 | 1 => pin(edit model, id)
     2 => unpin(edit model, id)

@@ -33,7 +33,7 @@ pub spec fn is_numbered(state: State) -> Bool {
 
 // Spacing plays no part, and nor does the value of a number.
 pub proof fn a_line_has_one_home(state: State, line: Pattern, alike: Pattern) {
-  require line.slots == alike.slots
+  require line.slots == alike.slots, line.inner_alarms == alike.inner_alarms
   claim every a: TemplateId, b: TemplateId {
     if is_home(state, line, a) and is_home(state, alike, b) { a == b }
   }

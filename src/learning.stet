@@ -16,6 +16,19 @@ pub fn learn(edit state: State, line: Pattern) -> TemplateId {
   // The line goes to its home, which is made now if it had none.
   claim if is_valid(old state) { is_home(state, line, result) }
 
+  // Bad news isn't mixed with other news: a pattern that's made for a line has just that line's
+  // alarm words, and so had the pattern that it replaces.
+  claim if is_valid(old state) {
+    every id: VersionId {
+      if (old state).versions.row(id) is none and state.versions.row(id) is some(version) {
+        version.pattern.has_alarms_of(line)
+          and if (old state).templates.row(version.template) is some(was) {
+            was.pattern.has_alarms_of(line)
+          }
+      }
+    }
+  }
+
   candidates = versions.candidates(state.versions, line)
   if first_to_cover(state, candidates, line) is some(id) { return state.current_id(id) }
 
@@ -59,6 +72,7 @@ fn first_to_cover(state: State, candidates: [VersionId], line: Pattern) -> Templ
 // The unpinned template that would have the fewest free blanks, and then the oldest.
 fn closest_to_widen(state: State, candidates: [VersionId], line: Pattern) -> TemplateId? {
   claim if result is some(id) { is_unpinned(state, id) }
+  claim if is_valid(state) and result is some(id) { is_close(state, id, line) }
 
   var best: (Int, TemplateId)? = none
   for version_id in candidates {
@@ -79,6 +93,10 @@ fn closest_to_widen(state: State, candidates: [VersionId], line: Pattern) -> Tem
 
 spec fn is_unpinned(state: State, id: TemplateId) -> Bool {
   state.templates.row(id)?.is_pinned == false
+}
+
+spec fn is_close(state: State, id: TemplateId, line: Pattern) -> Bool {
+  state.templates.row(id) is some(template) and template.pattern.has_alarms_of(line)
 }
 
 spec fn is_new(state: State, line: Pattern) -> Bool {

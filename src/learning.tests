@@ -86,6 +86,24 @@ test "a value beside an alarm word can still vary" {
   expect learn_all(edit state, ["timeout:30s", "timeout:45s"]) == [2, 2]
 }
 
+// Moving its lines elsewhere would make a report show a change where there was none.
+test "a template from before inner alarms keeps the lines that it covers, and gains no blank" {
+  var state = State {}
+  saved = Pattern {
+    slots: [:value, :word("to"), :word("the"), :word("bank")],
+    gaps: ["", " ", " ", " ", ""],
+  }
+
+  _ = create(edit state, saved)
+  expect learn_all(edit state, ["INFO:sent to the bank", "ERROR:sent to the bank"]) == [1, 1]
+  _ = create(edit state, Pattern {
+    ..pattern.narrowest(words.split("mail was sent")),
+    inner_alarms: none,
+  })
+
+  expect learn_all(edit state, ["mail was sent", "mail was queued"]) == [2, 3]
+}
+
 // A plain learner, which tries every template for every line. Its patterns are strings, with a
 // letter for each word, `!` for an alarm word, `#` for a number, `*` for a value and `?` for
 // anything.

@@ -22,18 +22,37 @@ pub fn timestamp(minute: Int, nanos: Int = 0) -> time.Timestamp {
   time.Timestamp.from_nanos(minute * nanos_in_minute + nanos)
 }
 
-// A template's word in each place, or `#` for a number, `_` for a value and `?` for anything.
-pub type Shape = List<Text>
+// `symbols` has a template's word in each place, or `#` for a number, `_` for a value and `?` for
+// anything. `inner_errors` has the places whose words have "error" as a part, if its lines agree.
+pub data Shape { symbols: List<Text>, inner_errors: List<Int>? }
+
+pub fn Shape.size(self) -> Int { @symbols.size }
 
 fn shape_of(message: Message) -> Shape {
-  message.words.map(word => if word.bytes.any(byte => byte.is_digit()) { "#" } else { copy word })
+  words = message.words
+  Shape {
+    symbols: words.map(word => if word.bytes.any(byte => byte.is_digit()) {
+      "#"
+    } else {
+      copy word
+    }),
+    inner_errors: List
+      .filled_by(words.size, i => i)
+      .filter(i => words[i] != "error" and words[i].contains("error")),
+  }
 }
 
 fn union(a: Shape, b: Shape) -> Shape {
-  List.filled_by(a.size, i => {
-    is_alarming = [a[i], b[i]].any(word => word == "error" or word == "?")
-    if a[i] == b[i] { copy a[i] } else if is_alarming { "?" } else { "_" }
+  symbols = List.filled_by(a.size(), i => {
+    (x, y) = (a.symbols[i], b.symbols[i])
+    is_alarming = [x, y].any(word => word == "error" or word == "?")
+    if x == y { copy x } else if is_alarming { "?" } else { "_" }
   })
+
+  Shape {
+    symbols,
+    inner_errors: if a.inner_errors == b.inner_errors { a.inner_errors } else { none },
+  }
 }
 
 fn is_blank(symbol: Str) -> Bool { ["#", "_", "?"].has(symbol) }
@@ -64,15 +83,19 @@ pub fn Model.shape(self, id: Int) -> Shape {
 
 pub fn Model.blanks(self, id: Int) -> List<Int> {
   shape = @shape(id)
-  List.filled_by(shape.size, i => i).filter(i => is_blank(shape[i]))
+  List.filled_by(shape.size(), i => i).filter(i => is_blank(shape.symbols[i]))
 }
 
 pub fn Model.text(self, id: Int) -> Text {
   first = @shipped.first_where(line => line.template == id) else panic("a template has a line")
-  shown = @shape(id).map(symbol => match symbol {
-    "#" => "<#>"
-    "_" | "?" => "<*>"
-    else => copy symbol
+  shape = @shape(id)
+  shown = List.filled_by(shape.size(), i => {
+    alarm = if shape.inner_errors?.has(i) == true { ":error" } else { "" }
+    match shape.symbols[i] {
+      "#" => "<#{alarm}>"
+      "_" | "?" => "<*{alarm}>"
+      else => copy shape.symbols[i]
+    }
   })
 
   Message { gaps: first.message.gaps, words: shown }.text()
@@ -82,7 +105,7 @@ pub fn Model.text(self, id: Int) -> Text {
 pub fn Model.merge(edit self, source: Int, target: Int) -> Text? {
   if source == target { return none }
   (from, into) = (@shape(source), @shape(target))
-  if from.size != into.size { return "different_lengths" }
+  if from.size() != into.size() { return "different_lengths" }
   if @pinned.has(source) or (@pinned.has(target) and union(from, into) != into) { return "pinned" }
   for _, edit id in @now_called {
     if id == source { id = target }
@@ -95,7 +118,10 @@ pub fn Model.covered_by(self, target: Int) -> List<Int> {
   wide = @shape(target)
   @current_ids().filter(id => {
     shape = @shape(id)
-    id != target and not @pinned.has(id) and shape.size == wide.size and union(wide, shape) == wide
+    id != target
+      and not @pinned.has(id)
+      and shape.size() == wide.size()
+      and union(wide, shape) == wide
   })
 }
 

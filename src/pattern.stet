@@ -1,4 +1,5 @@
 // What a template looks like: a row of fixed words and blanks.
+import ./alarms
 import ./words { Split }
 
 // A word with a digit in it is taken for a value from the start. An alarm word, such as "failed",
@@ -10,33 +11,41 @@ pub type Slot =
   | value        // any word but an alarm word
   | anything     // any word, which only a merge by hand asks for
 
-// The gaps are those of the template's first line. They're for display, and for saving space, and
-// play no part in matching.
-pub data Pattern { slots: List<Slot>, gaps: List<Text> } where gaps.size == slots.size + 1
+// A word's position, and the alarm words that are only parts of it, as in "status:failed".
+pub type InnerAlarms = (Int, List<Text>)
+
+pub data Pattern {
+  slots: List<Slot>,
+
+  // These are from the template's first line. They're for display, and for saving space, and play
+  // no part in matching.
+  gaps: List<Text>,
+
+  // A line has to have just these, while the rest of their words may vary. With none it may have
+  // any, as after a merge of templates that differ in them, or if an earlier release saved this.
+  inner_alarms: List<InnerAlarms>? = none,
+} where gaps.size == slots.size + 1
 
 // The narrowest pattern that a line fits.
 pub fn narrowest(line: Split) -> Pattern {
-  Pattern { slots: line.words.map(word => narrowest_slot(word)), gaps: line.gaps }
+  slots = line.words.map(word => narrowest_slot(word))
+  Pattern { slots, gaps: line.gaps, inner_alarms: inner_alarms_of(line.words) }
 }
 
 fn narrowest_slot(word: Str) -> Slot {
   if word.bytes.any(byte => byte.is_digit()) { return :number }
-  if alarm_words.has(word.trim_end_chars(sentence_ends).lower_ascii()) {
-    :alarm(word)
-  } else {
-    :word(word)
-  }
+  if alarms.is_alarm(word) { :alarm(word) } else { :word(word) }
 }
 
-const sentence_ends = ascii_set(".!")
+fn inner_alarms_of(words: [Text]) -> List<InnerAlarms> {
+  var found = List<InnerAlarms>()
+  for position, word in words {
+    inner = alarms.inside(word)
+    if not inner.is_empty() and not alarms.is_alarm(word) { found.push((position, inner)) }
+  }
 
-const alarm_words: Set<Text> = Set.of(
-  """
-    aborted alert cannot can't crashed crit critical denied emerg err error exception fail failed
-    failure fatal invalid killed panic refused rejected severe timed timeout unable warn warning
-    """.words()
-    .map(word => "{word}")
-)
+  found
+}
 
 // Returns none for a blank.
 pub fn Slot.fixed_word(self) -> Str? {
@@ -70,7 +79,9 @@ fn Slot.widened(self, other: Slot) -> Slot {
 
 // Whether every line that fits `other` fits this pattern too.
 pub fn Pattern.covers(self, other: Pattern) -> Bool {
-  @slots.size == other.slots.size and every i in 0..@slots.size { @slots[i].covers(other.slots[i]) }
+  @slots.size == other.slots.size
+    and every i in 0..@slots.size { @slots[i].covers(other.slots[i]) }
+    and (@inner_alarms is none or @inner_alarms == other.inner_alarms)
 }
 
 // The narrowest pattern that covers both. There's none if they differ in length.
@@ -83,6 +94,7 @@ pub fn Pattern.widened(self, other: Pattern) -> Pattern? {
   Pattern {
     slots: List.filled_by(@slots.size, i => @slots[i].widened(other.slots[i])),
     gaps: @gaps,
+    inner_alarms: if @inner_alarms == other.inner_alarms { @inner_alarms } else { none },
   }
 }
 
@@ -93,9 +105,12 @@ pub fn Pattern.is_specific(self) -> Bool {
 }
 
 // How many free blanks this would have if it were widened for `other`, or none unless it would be
-// specific. It's asked of many templates for each line, so it doesn't build the widened pattern.
+// specific and keep its inner alarms. It's asked of many templates for each line, so it doesn't
+// build the widened pattern.
 pub fn Pattern.free_blanks_with(self, other: Pattern) -> Int? {
-  if @slots.size != other.slots.size { return none }
+  claim if result is not none { @has_alarms_of(other) }
+
+  if @slots.size != other.slots.size or @inner_alarms != other.inner_alarms { return none }
   var fixed_words = 0, free_blanks = 0
   for i, slot in @slots {
     if slot == other.slots[i] and slot is not :value | :anything {
@@ -110,14 +125,27 @@ pub fn Pattern.free_blanks_with(self, other: Pattern) -> Int? {
   if fixed_words >= 2 * free_blanks { free_blanks } else { none }
 }
 
-pub fn Pattern.text(self) -> Text {
-  Split { gaps: @gaps, words: @slots.map(slot => slot.text()) }.join()
+// Whether the two have the same alarm words in the same places, alone or inside other words.
+pub spec fn Pattern.has_alarms_of(self, other: Pattern) -> Bool {
+  @inner_alarms == other.inner_alarms
+    and @slots.size == other.slots.size
+    and every i in 0..@slots.size {
+      @slots[i] == other.slots[i]
+        or (@slots[i] is not :alarm(_) | :anything and other.slots[i] is not :alarm(_) | :anything)
+    }
 }
 
-fn Slot.text(self) -> Text {
-  match self {
-    :word(word) | :alarm(word) => word
-    :number => "<#>"
-    :value | :anything => "<*>"
+pub fn Pattern.text(self) -> Text {
+  Split { gaps: @gaps, words: List.filled_by(@slots.size, i => @slot_text(i)) }.join()
+}
+
+// A blank shows its inner alarms, as in `<*:failed>`, or two templates could look the same.
+fn Pattern.slot_text(self, position: Size) -> Text {
+  if @slots[position].fixed_word() is some(word) { return word }
+  var blank: Text = if @slots[position] is :number { "#" } else { "*" }
+  for (at, names) in @inner_alarms else [] {
+    if at == position { blank.add(":{names.join(":")}") }
   }
+
+  "<{blank}>"
 }

@@ -27,6 +27,12 @@ test "an alarm word doesn't hide in a blank" {
   expect not common("payment for order 1 sent", "payment for order 2 failed").is_specific()
 }
 
+test "a blank shows the alarm words that its values have inside them" {
+  expect common("got ERROR:root:a 7-failed", "got error.log 8-FAILED").text()
+    == "got <*:error> <#:failed>"
+  expect common("got status:failed", "got status:ok").text() == "got <*>"
+}
+
 test "the quick count of free blanks is that of the widened pattern" (pairs: List<(Slot, Slot?)>) {
   gaps = List<Text>.filled(pairs.size + 1, " ")
   a = Pattern { slots: pairs.map(((slot, _)) => slot), gaps }

@@ -24,21 +24,22 @@ proof fn counts_repeat(state: State, of: TemplateId?, few: Period, many: Period,
   lines = state.lines.entries()
   prove every (_, a) in lines {
     every (_, b) in lines {
-      if slots_of(state, a) == slots_of(state, b) {
+      if kind_for(state, a) == kind_for(state, b) {
         state.current_id(a.template) == state.current_id(b.template)
       }
     }
   } by {
     if homes.kind_of(state, a) is some(x)
         and homes.kind_of(state, b) is some(y)
-        and x.slots == y.slots {
+        and x.slots == y.slots
+        and x.inner_alarms == y.inner_alarms {
       homes.a_line_has_one_home(state, x, y)
     }
   }
 
   whole_kinds_repeat(
     lines,
-    ((_, line)) => slots_of(state, line),
+    ((_, line)) => kind_for(state, line),
     ((_, line)) => census.belongs(state, of, line),
     ((_, line)) => census.is_during(few, line),
     ((_, line)) => census.is_during(many, line),
