@@ -1,4 +1,5 @@
-// Runs the built server on real sockets and files, with the largest batches that it allows.
+// Runs the built server on real sockets and files, with the largest batches and replies that it
+// allows.
 import exec
 import json { Json }
 import random
@@ -10,7 +11,7 @@ data Batch is Json { lines: List<NewLine> }
 data Receipt is Json { id: Int }
 data Receipts is Json { lines: List<Receipt> }
 data Line is Json { text: Text }
-data Findings is Json { total: Int }
+data Findings is Json { total: Int, templates: List<Line> }
 data Report is Json { lines_after: Int, appeared: Findings, vanished: Findings, surged: Findings }
 
 const shipper_token: Literal = "shipper-token-for-the-script"
@@ -60,9 +61,37 @@ fn random_words(edit rng: random.Rng, count: Int) -> Text {
   text
 }
 
+// The longest line, made of a byte that takes six in JSON. A crash can leave these in a log file.
+fn padded(start: Str) -> Text { "{start}{"\u{0}".repeat(65_536 - start.size)}" }
+
+fn get_large<T: Json + Owned>(engineer: web.Client, path: Url) -> T {
+  json.decode<T>(engineer.request(path, web.Request { max_body: 1 << 30 }).body)
+}
+
+fn check_largest_report(shipper: web.Client, engineer: web.Client, edit rng: random.Rng) {
+  for _ in 0..200 {
+    texts = List.filled_by(3, _ => padded(random_words(edit rng, 1).trim()))
+    (vanishing, surging, appearing) = (texts[0], texts[1], texts[2])
+    _ = ship(shipper, 14, [vanishing, surging])
+    _ = ship(shipper, 15, [surging, surging])
+    _ = ship(shipper, 15, [appearing])
+  }
+
+  report = get_large<Report>(
+    engineer,
+    "/compare?before_from=2027-03-01T14:00:00Z&before_to=2027-03-01T15:00:00Z&after_from=2027-03-01T15:00:00Z&after_to=2027-03-01T16:00:00Z&factor=1.1&limit=200",
+  )
+
+  for list in [report.appeared, report.vanished, report.surged] {
+    if list.templates.count(row => row.text.size == 65_536) != 200 { panic("a report was cut") }
+  }
+}
+
 fn main() {
   (shipper, engineer) = (client(shipper_token), client(engineer_token))
   var server = start(), rng = random.new(1), samples = List<(Int, Text)>()
+
+  check_largest_report(shipper, engineer, edit rng)
 
   // Ordinary traffic doubles at noon.
   kinds = List.filled_by(100, _ => random_words(edit rng, 8))
