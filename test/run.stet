@@ -11,6 +11,9 @@ data Batch is Json { lines: List<NewLine> }
 data Receipt is Json { id: Int }
 data Receipts is Json { lines: List<Receipt> }
 data Line is Json { text: Text }
+data Lines is Json { lines: List<Line> }
+data Page is Json { next: Text }
+data Templates is Json { templates: List<Line> }
 data Findings is Json { total: Int, templates: List<Line> }
 data Report is Json { lines_after: Int, appeared: Findings, vanished: Findings, surged: Findings }
 
@@ -68,7 +71,16 @@ fn get_large<T: Json + Owned>(engineer: web.Client, path: Url) -> T {
   json.decode<T>(engineer.request(path, web.Request { max_body: 1 << 30 }).body)
 }
 
-fn check_largest_report(shipper: web.Client, engineer: web.Client, edit rng: random.Rng) {
+fn check_full(rows: [Line]) {
+  if rows.count(row => row.text.size == 65_536) != 200 { panic("a list was cut") }
+}
+
+// Each list that a route can send, with the most rows and the longest text. It needs an empty
+// store.
+fn check_largest_replies(shipper: web.Client, engineer: web.Client, edit rng: random.Rng) {
+  for _ in 0..100 { _ = ship(shipper, 13, [padded("1"), padded("2")]) }
+  check_full(get_large<Lines>(engineer, "/templates/1/lines?limit=200").lines)
+
   for _ in 0..200 {
     texts = List.filled_by(3, _ => padded(random_words(edit rng, 1).trim()))
     (vanishing, surging, appearing) = (texts[0], texts[1], texts[2])
@@ -82,16 +94,17 @@ fn check_largest_report(shipper: web.Client, engineer: web.Client, edit rng: ran
     "/compare?before_from=2027-03-01T14:00:00Z&before_to=2027-03-01T15:00:00Z&after_from=2027-03-01T15:00:00Z&after_to=2027-03-01T16:00:00Z&factor=1.1&limit=200",
   )
 
-  for list in [report.appeared, report.vanished, report.surged] {
-    if list.templates.count(row => row.text.size == 65_536) != 200 { panic("a report was cut") }
-  }
+  for list in [report.appeared, report.vanished, report.surged] { check_full(list.templates) }
+
+  cursor = engineer.get_json<Page>("/templates?limit=1").next
+  check_full(get_large<Templates>(engineer, "/templates?limit=200&cursor={cursor}").templates)
 }
 
 fn main() {
   (shipper, engineer) = (client(shipper_token), client(engineer_token))
   var server = start(), rng = random.new(1), samples = List<(Int, Text)>()
 
-  check_largest_report(shipper, engineer, edit rng)
+  check_largest_replies(shipper, engineer, edit rng)
 
   // Ordinary traffic doubles at noon.
   kinds = List.filled_by(100, _ => random_words(edit rng, 8))
