@@ -3,13 +3,14 @@ part proofs/doubling
 
 import json { Json }
 import time
-import server/http { Request }
+import server/http { Request, Response }
 import server/verbs { Verbs }
 import ./access { Reader }
 import ./census { in_period }
 import ./counts
 import ./homes
 import ./inputs { PageSize }
+import ./listings
 import ./pattern { InnerAlarms, Slot }
 import ./periods { Period }
 import ./ranking { Shift }
@@ -17,7 +18,9 @@ import ./state { database, Line, State, TemplateId }
 import ./validity { is_valid }
 import ./verdicts { Count, Factor, Share, Verdict }
 
-pub fn add_routes(edit router: http.Router<Text>) { router.read("GET /compare", show) }
+pub fn add_routes(edit router: http.Router<Text>) {
+  router.with(listings.options, group => group.read("GET /compare", show))
+}
 
 data Wanted is http.Query {
   before_from: time.Timestamp,
@@ -43,7 +46,7 @@ data Report is Json {
 
 data Question { before: Period, after: Period, factor: Factor, limit: PageSize }
 
-fn show(_: Reader, request: Request, wanted: Wanted) -> Report {
+fn show(_: Reader, request: Request, wanted: Wanted) -> Response {
   question = Question {
     before: inputs.period("before_from", wanted.before_from, "before_to", wanted.before_to),
     after: inputs.period("after_from", wanted.after_from, "after_to", wanted.after_to),
@@ -51,7 +54,7 @@ fn show(_: Reader, request: Request, wanted: Wanted) -> Report {
     limit: wanted.limit,
   }
 
-  database.read(request, state => compare(state, question))
+  database.read(request, state => http.json_of(200, compare(state, question)))
 }
 
 fn compare(state: State, question: Question) -> Report {

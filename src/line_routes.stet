@@ -7,6 +7,7 @@ import server/verbs { Verbs }
 import ./access { Reader, Shipper }
 import ./inputs { PageSize }
 import ./lines
+import ./listings
 import ./state { database, Line, LineId, State, TemplateId }
 import ./validity
 import ./words
@@ -16,7 +17,7 @@ pub fn add_routes(edit router: http.Router<Text>) {
   batches = http.Options { max_body: 1 << 20, cpu: 10s }
   router.with(batches, group => group.write("POST /lines", add_lines))
   router.read("GET /lines/:id", show_line)
-  router.read("GET /templates/:id/lines", list_lines)
+  router.with(listings.options, group => group.read("GET /templates/:id/lines", list_lines))
 }
 
 type LineText = Text where it.size <= 65_536
@@ -97,15 +98,17 @@ data LinesWanted is http.Query { from: time.Timestamp?, cursor: LineId?, limit: 
 data Lines { lines: List<LineView>, next: LineId? }
 Lines is Json { writes_null = true }
 
-fn list_lines(_: Reader, request: Request, id: TemplateId, wanted: LinesWanted) -> Lines {
+fn list_lines(_: Reader, request: Request, id: TemplateId, wanted: LinesWanted) -> Response {
   database.read(request, state => {
     current = inputs.template_id(state, id)
     ids = lines.ids_after(state, current, start_of_page(state, wanted), wanted.limit + 1)
-    page = state.lines.get_all(ids.first_items(wanted.limit))
-    Lines {
-      lines: page.map(((line_id, line)) => view(state, line_id, line)),
+    rows = state.lines.get_all(ids.first_items(wanted.limit))
+    page = Lines {
+      lines: rows.map(((line_id, line)) => view(state, line_id, line)),
       next: if ids.size > wanted.limit { ids[wanted.limit - 1] } else { none },
     }
+
+    http.json_of(200, page)
   })
 }
 

@@ -12,8 +12,7 @@ data Receipt is Json { id: Int }
 data Receipts is Json { lines: List<Receipt> }
 data Line is Json { text: Text }
 data Lines is Json { lines: List<Line> }
-data Page is Json { next: Text }
-data Templates is Json { templates: List<Line> }
+data Templates is Json { templates: List<Line>, next: Text? }
 data Findings is Json { total: Int, templates: List<Line> }
 data Report is Json { lines_after: Int, appeared: Findings, vanished: Findings, surged: Findings }
 
@@ -71,15 +70,15 @@ fn get_large<T: Json + Owned>(engineer: web.Client, path: Url) -> T {
   json.decode<T>(engineer.request(path, web.Request { max_body: 1 << 30 }).body)
 }
 
-fn check_full(rows: [Line]) {
-  if rows.count(row => row.text.size == 65_536) != 200 { panic("a list was cut") }
+fn check_longest(rows: [Line], count: Int) {
+  if rows.count(row => row.text.size == 65_536) != count { panic("a list was cut") }
 }
 
 // Each list that a route can send, with the most rows and the longest text. It needs an empty
 // store.
 fn check_largest_replies(shipper: web.Client, engineer: web.Client, edit rng: random.Rng) {
   for _ in 0..100 { _ = ship(shipper, 13, [padded("1"), padded("2")]) }
-  check_full(get_large<Lines>(engineer, "/templates/1/lines?limit=200").lines)
+  check_longest(get_large<Lines>(engineer, "/templates/1/lines?limit=200").lines, 200)
 
   for _ in 0..200 {
     texts = List.filled_by(3, _ => padded(random_words(edit rng, 1).trim()))
@@ -94,10 +93,19 @@ fn check_largest_replies(shipper: web.Client, engineer: web.Client, edit rng: ra
     "/compare?before_from=2027-03-01T14:00:00Z&before_to=2027-03-01T15:00:00Z&after_from=2027-03-01T15:00:00Z&after_to=2027-03-01T16:00:00Z&factor=1.1&limit=200",
   )
 
-  for list in [report.appeared, report.vanished, report.surged] { check_full(list.templates) }
+  for list in [report.appeared, report.vanished, report.surged] {
+    check_longest(list.templates, 200)
+  }
 
-  cursor = engineer.get_json<Page>("/templates?limit=1").next
-  check_full(get_large<Templates>(engineer, "/templates?limit=200&cursor={cursor}").templates)
+  // The store ends a page of these early if it's large.
+  var templates = List<Line>(), next: Text? = ""
+  while next is some(cursor) {
+    page = get_large<Templates>(engineer, "/templates?limit=200&cursor={cursor}")
+    templates.extend(page.templates)
+    next = page.next
+  }
+
+  check_longest(templates, 600)
 }
 
 fn main() {
