@@ -2,7 +2,8 @@
 
 ## Open questions
 - **How long are lines kept?** The spec says that every line can be rebuilt, so none is ever deleted.
-  When the disk is full, new batches are refused.
+  When the disk is full, new batches are refused. Patterns are kept for good too, in memory, even after
+  a merge. With a limit of 256 MB, 77,000 templates of 30 words were enough for batches to get 503.
 - **Is a pin forever?** The spec says "never". Here a maintainer can take a pin off again, so that a
   mistaken one can be undone. Nothing else lifts it.
 - **Who merges?** The spec doesn't say. A merge can't be undone, so only a maintainer makes one. The
@@ -11,6 +12,20 @@
   same templates and the same traffic total, and every engineer can read every line.
 - **May a shipper learn anything from its receipts?** It can't read lines, but the IDs that it gets back
   show how many lines there are, and whether its own fits a template that others' lines made.
+- **Should a short message in a long wrapper count as new?** It can go into another's blanks, and then
+  no report shows it. In a JSON line with three more fields, `"msg":"cache flushed"` joins
+  `"msg":"payment accepted"`. A pin stops that for one template. Smaller limits on widening would stop it
+  for all, and make more templates.
+- **Should a word with a digit always be a blank?** A release that turns status 200 into 500 flags
+  nothing. Text without spaces, as in Chinese, is one word, so all such lines with a digit share `<#>`.
+  The other way is to keep some numbers as fixed words, and to split such text.
+- **Are 20 common values enough?** If a blank has 21 or more that are equally common, such as a fleet's
+  hosts, its list can be empty. Keeping more would make every batch write more.
+- **Should a merge accept an old ID as its source?** It does, so a maintainer with a stale list merges
+  away that ID's survivor, for good. The other way is a 409.
+- **Will a template gather hundreds of thousands of IDs?** Listing its lines or counts takes a second for
+  each 120,000. Merging it away worked with 450,000 and got 413 with 600,000, though others can still be
+  merged into it. Lifting that takes another way of saving IDs.
 - **Should templates from earlier releases give up their bad news?** Their blanks still take a word such
   as `status:failed`, since moving those lines would break rule 5. They no longer widen. A new `DATA`
   folder has none of them. The other way is to move the lines, and have one report with false changes.
@@ -26,10 +41,10 @@
 6. Only shippers add lines, only engineers and maintainers read them, and only maintainers pin and merge.
 
 ## Other rules
-- Words are separated by white space and ``= , ; ( ) [ ] { } < > | ? & "``. `:` and `'` separate too, except inside a word.
-- A line has at most 128 words. The last one holds the rest of a longer line.
+- Words are separated by spaces, tabs, CR, LF and ``= , ; ( ) [ ] { } < > | ? & "``. `:` and `'` separate too, except inside a word.
+- A line has at most 128 words. The 128th holds all the rest of the line, even its spacing.
 - Only lines with the same number of words share a template, and only such templates can be merged.
-- Spacing and punctuation don't affect matching. A template shows those of its first line.
+- The separators between words don't affect matching, and a template shows those of its first line. Other marks are part of a word, so `full.` isn't `full`.
 - A word with a digit is a blank from the start, shown as `<#>`. So statuses 200 and 500 share a template, and differ in its common values.
 - A line stays with the first template that ever covered it, or with what that was merged into.
 - A line that none covers widens the closest unpinned template, if that keeps two fixed words for each `<*>`. Otherwise it starts a new one.
@@ -44,5 +59,6 @@
 - "Appeared" and "vanished" look only at the two periods, and one line is enough. So if a period has no traffic, everything in the other is listed.
 - Each list in a report starts with the templates whose share moved the most. Moves are compared exactly, and of equal ones the lower ID comes first.
 - A value of over 200 bytes is tallied by its first 200 and "…". The line itself keeps all of it.
-- A batch that needs over 10 s of CPU time gets 422, and has to be sent in smaller parts. That happens once there are thousands of long templates made from a tiny vocabulary.
+- A batch that needs over 10 s of CPU time gets 422, and has to be sent in smaller parts. That happens once there are thousands of long templates made from a tiny vocabulary, and other writers wait meanwhile.
+- A batch gets 413, and has to be split too, if its templates have too many common values to save at once. That took 1,000 templates with 100 blanks of 36-byte values.
 - The server won't start unless all three roles have tokens, and no token has two roles.

@@ -51,6 +51,8 @@ two logins are one template, `user <*> logged in from <#>`, whose share hasn't m
 
 A maintainer can also do all that an engineer can. Times are RFC 3339, and a period includes its start
 but not its end. `limit` is 50 unless you ask for up to 200, and a page's `next` is the following `cursor`.
+A page of very long templates may be shorter. Other replies can reach 240 MB, and one that the server
+hasn't the memory for gets a 507 or a 500, so ask for fewer rows.
 
 A batch may have 1,000 lines and 1 MiB, and a line 64 KiB. On a four-core machine, a million ordinary
 lines took about 75 seconds to ship, and comparing them took 12 ms.
@@ -83,7 +85,8 @@ lines took about 75 seconds to ship, and comparing them took 12 ms.
 - They start from a request that has been read, and end at a reply that has yet to be written as JSON.
   The handlers' few lines in between are only tested, such as which period is "before". For lines, the
   proof is of `ship_and_read`, which makes the same calls as the two handlers.
-- They're about calls that return. That a good request doesn't get a 500 is only tested.
+- They're about calls that return. That a good request doesn't get a 500 is only tested. A huge batch
+  or merge can also be refused for its size, and then changes nothing (NOTES.md).
 - Most start from a valid store (src/validity.stet and src/homes.stet). A new one is valid and every
   route keeps it so, but nothing checks the rows that another release saved.
 - They take the toolchain's word for what its store does.
