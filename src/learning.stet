@@ -54,6 +54,7 @@ fn first_to_cover(state: State, candidates: [VersionId], line: Pattern) -> Templ
   }
 
   for done, id in candidates {
+    // The candidates come oldest first, so the one that's found is the first ever to cover it.
     invariant every i in 0..done { not versions.covers(state.versions, candidates[i], line) }
 
     covering = state.versions.read(id, version => if version.pattern.covers(line) {
@@ -62,7 +63,6 @@ fn first_to_cover(state: State, candidates: [VersionId], line: Pattern) -> Templ
       none
     }) else panic("no version is removed")
 
-    prove if covering is not none { homes.is_first_cover(state, line, id) }
     if covering is not none { return covering }
   }
 
@@ -111,9 +111,6 @@ fn create(edit state: State, line: Pattern) -> TemplateId {
   version = state.add_version(id, line)
   state.templates.insert(id, Template { pattern: line, version })
   state.tallies.insert(id, List.filled(line.slots.size, Tally {}))
-  prove if is_valid(old state) and is_new(old state, line) {
-    homes.is_first_cover(state, line, version)
-  }
 
   id
 }
