@@ -1,5 +1,5 @@
 import server/scenarios { power_loss, start }
-import ./scenes { engineer, maintainer, ship, with_server }
+import ./scenes { engineer, maintainer, merge_templates, ship, with_server }
 
 with scenarios
 
@@ -72,6 +72,74 @@ test "a blank's common values include those from before it was a blank" {
     expect values.json_at("blanks.1.common")
       == `[{"value":"404","count":2},{"value":"200","count":1}]`
     expect values.int_at("blanks.1.undercount") == 0
+  })
+}
+
+// The values that the first template lists for one of its blanks, and their undercount.
+fn common_values(blank: Int = 0) -> (List<(Text, Int)>, Int) {
+  shown = json.decode<Blanks>(engineer().get("/templates/1/values").body).blanks[blank]
+  (shown.common.map(it => (copy it.value, it.count)), shown.undercount)
+}
+
+fn hosts(from: Int, to: Int) -> List<Text> { List.filled_by(to - from, i => "web-{from + i}") }
+
+// Each of the values with that count, in byte order.
+fn tied(values: [Text], count: Int) -> List<(Text, Int)> {
+  values.sorted().map(value => (copy value, count))
+}
+
+fn ship_each(start: Str, values: [Text], end: Str = "") {
+  texts = values.map(value => "{start}{value}{end}")
+  _ = ship(texts.map(text => text[..]))
+}
+
+test "a fleet's hosts all show their true counts, however they're batched" {
+  set_time_limit(2m)
+  batch_size = each(1_000, 7)
+  with_server(() => {
+    in_turn = List.filled_by(2_100, i => "web-{i % 21}")
+    for chunk in in_turn.chunks(batch_size) { ship_each("served by ", chunk) }
+    expect engineer().get("/templates/1/values").int_at("blanks.size") == 1
+    expect common_values() == (tied(hosts(0, 21), 100), 0)
+    power_loss()
+    start([])
+    expect common_values() == (tied(hosts(0, 21), 100), 0)
+  })
+}
+
+test "100 values are counted exactly, and one more doesn't empty the list" {
+  with_server(() => {
+    ship_each("served by ", hosts(0, 100))
+    expect common_values() == (tied(hosts(0, 100), 1), 0)
+
+    _ = ship(["served by web-100"])
+    (common, undercount) = common_values()
+    expect 1 <= common.size <= 100 and 1 <= undercount <= 4
+    expect common.all(((host, count)) => hosts(0, 101).has(host) and count == 1)
+  })
+}
+
+test "a blank of ids that never repeat still shows some" {
+  set_time_limit(2m)
+  with_server(() => {
+    ids = List.filled_by(5_000, i => "id-{i}")
+    for shipped in 1_000..=5_000 by 1_000 {
+      ship_each("job ", ids[shipped - 1_000..shipped], " is now done")
+      (common, _) = common_values()
+      expect 1 <= common.size <= 100
+      expect common.all(((id, count)) => ids[..shipped].has(id) and count == 1)
+    }
+  })
+}
+
+test "a merge keeps the true counts of up to 100 values" {
+  with_server(() => {
+    for _ in 0..2 { ship_each("served ", hosts(0, 60)) }
+    for _ in 0..3 { ship_each("answered ", hosts(40, 100)) }
+    expect merge_templates(2, 1).status() == 200
+    expect common_values(0) == ([("answered", 180), ("served", 120)], 0)
+    expect common_values(1)
+      == (tied(hosts(40, 60), 5) + tied(hosts(60, 100), 3) + tied(hosts(0, 40), 2), 0)
   })
 }
 
