@@ -4,7 +4,8 @@ import random
 import time
 import server/scenarios { Reply, kill, start }
 import ./model {
-  LineView, Message, Minutes, Model, Report, Shipped, TemplateView, nanos_in_minute, timestamp,
+  LineView, Message, Minutes, Model, Report, Shipped, TemplateView, expect_fair, nanos_in_minute,
+  timestamp,
 }
 import ./scenes { engineer, maintainer, shipper, with_server }
 
@@ -38,12 +39,12 @@ fn random_messages(edit rng: random.Rng) -> List<Message> {
   messages
 }
 
-// Lines of one kind, with one common value and too many rare ones to keep.
+// Lines of one kind, with many rare values that may be too many to keep, and maybe a common one.
 fn flood(edit rng: random.Rng) -> List<Message> {
   var messages = List<Message>()
-  word = pick(edit rng, vocabulary)
-  for _ in 0..15 + rng.below(25) {
-    value = if rng.below(4) == 0 { 7 } else { rng.below(60) }
+  (word, first, has_common) = (pick(edit rng, vocabulary), rng.below(60), rng.below(2) == 0)
+  for i in 0..pick(edit rng, [15, 25, 40, 100, 140]) {
+    value = if has_common and rng.below(4) == 0 { 7 } else { first + i }
     messages.push(Message { gaps: ["", " ", ""], words: [word, "{value}"] })
   }
 
@@ -165,18 +166,7 @@ fn check_values(model: Model, id: Int) {
   for i, blank in blanks {
     var truth = Map<Text, Int>()
     for line in own { truth.increment(line.message.words[places[i]]) }
-    shown = Map.of(blank.common, it => (copy it.value, it.count))
-    expect blank.common == blank.common.sorted_by(it => (-it.count, it.value[..]))
-    if truth.size <= 20 {
-      expect shown == truth and blank.undercount == 0
-      continue
-    }
-
-    expect shown.size <= 20 and shown.all((value, _) => truth.has(value))
-    expect blank.undercount * 21 <= own.size
-    for value, count in truth {
-      expect 0 <= count - (shown.get(value) else 0) <= blank.undercount
-    }
+    expect_fair(blank.common.map(it => (copy it.value, it.count)), blank.undercount, truth)
   }
 }
 

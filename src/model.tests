@@ -167,6 +167,21 @@ pub fn Model.line_views(self, template: Int) -> List<LineView> {
   })
 }
 
+// What may be shown of a blank, given how often each value really occurred in it.
+pub fn expect_fair(shown: [(Text, Int)], undercount: Int, truth: Map<Text, Int>) {
+  counts = Map.of(shown, ((value, count)) => (copy value, count))
+  expect counts.size == shown.size
+  expect shown == shown.sorted_by(((value, count)) => (-count, value[..]))
+  if truth.size <= 100 {
+    expect counts == truth and undercount == 0
+    return
+  }
+
+  expect 1 <= shown.size <= 100 and counts.all((value, count) => truth.has(value) and count > 0)
+  expect undercount * 21 <= truth.values().sum()
+  for value, count in truth { expect 0 <= count - (counts.get(value) else 0) <= undercount }
+}
+
 pub data Minutes { from: Int, to: Int }
 
 pub fn Model.count(self, id: Int, period: Minutes) -> Int {

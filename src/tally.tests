@@ -1,3 +1,6 @@
+import random
+import ./model { expect_fair }
+
 fn tally_of(values: [Str]) -> Tally {
   var tally = Tally {}
   tally.add(values)
@@ -28,25 +31,35 @@ test "a common value outlasts a flood of unique ones" {
   expect tally.ranked()[0].0 == "common"
 }
 
-// A run of different values, which may overflow the tally by itself.
-data Run { first: u8, size: u8, is_merged: Bool }
+// Values that are drawn from about as many as fit, or from far more or fewer. Those that come in
+// turn are all tied.
+fn random_values(edit rng: random.Rng) -> List<Text> {
+  kinds = rng.choice([1, 21, 67, 99, 100, 101, 102, 250, 1_000_000]) else panic("there are some")
+  size = rng.choice([0, 1, 7, 100, 101, 202, 303, rng.below(400)]) else panic("there are some")
+  (manner, first) = (rng.below(3), rng.below(kinds))
+  List.filled_by(size, i => match manner {
+    0 => "{(first + i) % kinds}"
+    1 => "{rng.below(kinds)}"
+    else => "{rng.below(1 + rng.below(kinds))}"
+  })
+}
 
-test "every true count is within the slack, after any adds and merges" (runs: List<Run>) {
-  var tally = Tally {}, truth = Map<Text, Int>()
-  for run in runs {
-    values = List.filled_by(run.size % 40, i => "{(run.first + i * i) % 67}")
-    for value in values { truth.increment(value) }
-    if run.is_merged {
-      tally.merge(tally_of(values.map(value => value[..])))
+test "what's shown is fair after any adds and merges" (seed: u64) {
+  var rng = random.new(seed)
+  var tallies = List.filled(3, Tally {}), truths = List.filled(3, Map<Text, Int>())
+  for _ in 0..20 {
+    (at, other) = (rng.below(3), rng.below(3))
+    if at != other and rng.below(3) == 0 {
+      tallies[at].merge(replace(edit tallies[other], Tally {}))
+      for value, count in replace(edit truths[other], Map()) {
+        truths[at].get_or_insert(value, 0) += count
+      }
     } else {
-      tally.add(values.map(value => value[..]))
+      values = random_values(edit rng)
+      tallies[at].add(values.map(value => value[..]))
+      for value in values { truths[at].increment(value) }
     }
-  }
 
-  expect tally.counts.size <= 20 and tally.slack * 21 <= truth.values().sum()
-  expect tally.counts.all((value, _) => truth.has(value))
-  for value, count in truth {
-    least = tally.counts.get(value) else 0
-    expect least <= count <= least + tally.slack
+    expect_fair(tallies[at].ranked(), tallies[at].slack, truths[at])
   }
 }
