@@ -19,8 +19,6 @@
 - **Should a word with a digit always be a blank?** A release that turns status 200 into 500 flags
   nothing. Text without spaces, as in Chinese, is one word, so all such lines with a digit share `<#>`.
   The other way is to keep some numbers as fixed words, and to split such text.
-- **Are 20 common values enough?** If a blank has 21 or more that are equally common, such as a fleet's
-  hosts, its list can be empty. Keeping more would make every batch write more.
 - **Should a merge accept an old ID as its source?** It does, so a maintainer with a stale list merges
   away that ID's survivor, for good. The other way is a 409.
 - **Will a template gather hundreds of thousands of IDs?** Listing its lines or counts takes a second for
@@ -39,6 +37,8 @@
 5. A surge is a rise in a template's share of the traffic, so doubling everything flags nothing.
    For that, the same line always goes to the same template.
 6. Only shippers add lines, only engineers and maintainers read them, and only maintainers pin and merge.
+7. A blank with at most 100 different values shows every one with its true count, and no blank's list
+   is empty. Data from earlier releases is the exception (below).
 
 ## Other rules
 - Words are separated by spaces, tabs, CR, LF and ``= , ; ( ) [ ] { } < > | ? & "``. `:` and `'` separate too, except inside a word.
@@ -58,6 +58,9 @@
 - A period has to start and end on a whole minute, or on a whole `step` in UTC. A series has at most 20,000 steps. Two periods may overlap or differ in length.
 - "Appeared" and "vanished" look only at the two periods, and one line is enough. So if a period has no traffic, everything in the other is listed.
 - Each list in a report starts with the templates whose share moved the most. Moves are compared exactly, and of equal ones the lower ID comes first.
+- Past 100 different values, a blank lists from 1 to 100 that really occurred there. No count is 0, above the true one, or short by more than `undercount`, and a value that's left out occurred at most `undercount` times. `undercount` is at most 1/21 of the template's lines.
+- A blank's commonest value comes first, and equal counts go in byte order.
+- Counts that an earlier release lost don't come back, and `undercount` still allows for them. A list that it left empty stays so until its template gets another line.
 - A value of over 200 bytes is tallied by its first 200 and "…". The line itself keeps all of it.
 - A batch that needs over 10 s of CPU time gets 422, and has to be sent in smaller parts. That happens once there are thousands of long templates made from a tiny vocabulary, and other writers wait meanwhile.
 - A batch gets 413, and has to be split too, if its templates have too many common values to save at once. That took 1,000 templates with 100 blanks of 36-byte values.

@@ -41,7 +41,7 @@ two logins are one template, `user <*> logged in from <#>`, whose share hasn't m
 | `GET /lines/:id` | engineer | The line's exact `text`, its `template`, and its `values` for that template's blanks |
 | `GET /templates?cursor&limit` | engineer | The templates, oldest first |
 | `GET /templates/:id` | engineer | A template's `text`, `count`, `first_seen`, `last_seen`, `pinned` and `old_ids` |
-| `GET /templates/:id/values` | engineer | Up to 20 common values for each blank. A count may be short by up to `undercount` |
+| `GET /templates/:id/values` | engineer | Up to 100 common values for each blank. Once it has had more, a count may be short by up to `undercount` |
 | `GET /templates/:id/counts?from&to&step` | engineer | Its count in each `minute` (the default), `hour` or `day` |
 | `GET /templates/:id/lines?from&cursor&limit` | engineer | Its lines, in time order, and then in the order that they arrived |
 | `GET /compare?before_from&before_to&after_from&after_to&factor&limit` | engineer | What `appeared`, `vanished` and `surged`. A surge is a share of traffic that's at least `factor` (2) times what it was |

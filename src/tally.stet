@@ -1,7 +1,7 @@
 // The common values of one blank, in bounded space however many different ones it sees. This is the
 // Misra-Gries summary, which can be merged without losing its guarantee.
 
-const max_values = 20
+const max_values = 100
 
 // Longer values are counted by how they begin.
 const max_value_bytes = 200
@@ -28,17 +28,23 @@ pub fn Tally.merge(edit self, other: Tally) {
   @trim()
 }
 
-// Takes the same amount off every value, which is just enough to make room.
+// Takes the same amount off every value, which is just enough to make room. If the commonest are
+// all tied, that would leave nothing to show, so one of them is spared.
 fn Tally.trim(edit self) {
   if @counts.size <= max_values { return }
   cut = @counts.values().sorted()[@counts.size - max_values - 1]
-  @counts = Map.of_pairs(@counts.filter_map((value, count) => if count > cut {
-    (copy value, count - cut)
-  } else {
-    none
-  }))
+  var kept = Tally { slack: @slack + cut }
+  for value, count in @counts {
+    if count > cut { kept.counts[value] = count - cut }
+  }
 
-  @slack += cut
+  if kept.counts.is_empty() {
+    spared =
+      @counts.values().find_last_where(count => count == cut) else panic("the cut is a count")
+    kept.counts[@counts.key_at(spared)] = cut
+  }
+
+  self = kept
 }
 
 // The values and their counts, commonest first.
