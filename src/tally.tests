@@ -31,6 +31,19 @@ test "a common value outlasts a flood of unique ones" {
   expect tally.ranked()[0].0 == "common"
 }
 
+test "a tally from an earlier release keeps its counts and its slack" {
+  var tally = Tally.upgrade(TallyV1 { counts: Map.of_pairs([("été", 2), ("b", 5)]), slack: 3 })
+  expect tally.ranked() == [("b", 5), ("été", 2)] and tally.slack == 3
+  tally.add(["été", "c"])
+  expect tally.ranked() == [("b", 5), ("été", 3), ("c", 1)] and tally.slack == 3
+}
+
+test "a tally that an earlier release emptied loses nothing more of up to 100 values" {
+  var tally = Tally.upgrade(TallyV1 { slack: 100 })
+  for i in 0..300 { tally.add(["web-{i % 100}"]) }
+  expect tally.ranked().map(((_, count)) => count) == List.filled(100, 3) and tally.slack == 100
+}
+
 // Values that are drawn from about as many as fit, or from far more or fewer. Those that come in
 // turn are all tied.
 fn random_values(edit rng: random.Rng) -> List<Text> {
