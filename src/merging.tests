@@ -64,6 +64,57 @@ test "a merge needs two templates of one length" {
   })
 }
 
+const three_kinds: List<Str> = ["disk is full", "disk was filled", "user logged in"]
+
+test "a merge from an old id is refused, and names the survivor" {
+  with_server(() => {
+    _ = ship(three_kinds)
+    _ = merge_templates(2, 1)
+    for body in [`{"into":3}`, `{"into":3,"and_covered":true}`] {
+      refused = maintainer().post("/templates/2/merge", body)
+      expect refused.status() == 409 and refused.text_at("error") == "already_merged"
+      expect refused.text_at("message").contains("template 1.")
+    }
+
+    (first, third) = (engineer().get("/templates/1"), engineer().get("/templates/3"))
+    expect first.text_at("text") == "disk <*> <*>" and first.int_at("count") == 2
+    expect first.json_at("old_ids") == "[2]"
+    expect third.text_at("text") == "user logged in" and third.int_at("count") == 1
+
+    merged = merge_templates(1, 3)
+    expect merged.int_at("count") == 3 and merged.json_at("old_ids") == "[1,2]"
+  })
+}
+
+test "a merge is safe to repeat, and may be into an old id" {
+  with_server(() => {
+    _ = ship(three_kinds)
+    first = merge_templates(2, 1)
+    for into in [1, 2] {
+      again = merge_templates(2, into)
+      expect again.status() == 200 and again.body == first.body
+    }
+
+    expect merge_templates(2, 99).status() == 404
+    merged = merge_templates(3, 2)
+    expect merged.int_at("id") == 1 and merged.int_at("count") == 3
+    expect merged.json_at("old_ids") == "[2,3]"
+  })
+}
+
+test "an old id is refused ahead of a pin or a difference in length" {
+  with_server(() => {
+    _ = ship(three_kinds + ["bye now"])
+    _ = merge_templates(2, 1)
+    expect maintainer().put("/templates/2/pin", "").int_at("id") == 1
+    for into in [3, 4] {
+      expect merge_templates(2, into).text_at("error") == "already_merged"
+    }
+
+    expect merge_templates(1, 3).text_at("error") == "pinned"
+  })
+}
+
 test "a merge takes in the other templates that it covers only if it's asked to" {
   with_server(() => {
     _ = ship(["hi ann", "hi bo", "hi cy", "hi di", "hi failed", "bye ann"])
