@@ -103,7 +103,7 @@ fn merge(edit model: Model, id: Int, into: Int, and_covered: Bool) {
   body = json.object().put("into", into).put("and_covered", and_covered).finish()
   reply = maintainer().post("/templates/{id}/merge", body)
   target = model.now_called[into]
-  if model.merge(model.now_called[id], target) is some(refusal) {
+  if model.merge(id, target) is some(refusal) {
     expect reply.status() == 409 and reply.text_at("error") == refusal
     return
   }

@@ -110,6 +110,7 @@ pub fn merge_covered(edit state: State, target_id: TemplateId, limit: Size) -> I
   claim state.keeps_pins_of(old state)
   claim if is_valid(old state) { is_valid(state) and state.keeps_ids_of(old state) }
   claim if is_valid(old state) { moves_ids_only_to(old state, state, target_id) }
+  claim if limit == 0 { identical(state, old state) }
 
   covered = covered_by(state, target_id)
   taken = covered.first_items(limit)
@@ -117,6 +118,7 @@ pub fn merge_covered(edit state: State, target_id: TemplateId, limit: Size) -> I
     invariant state.keeps_pins_of(old state)
     invariant if is_valid(old state) { is_valid(state) and state.keeps_ids_of(old state) }
     invariant if is_valid(old state) { moves_ids_only_to(old state, state, target_id) }
+    invariant if limit == 0 { identical(state, old state) }
 
     merge(edit state, id, target_id) catch _ {
       panic("a covered template that isn't pinned can be merged")

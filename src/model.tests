@@ -101,9 +101,10 @@ pub fn Model.text(self, id: Int) -> Text {
   Message { gaps: first.message.gaps, words: shown }.text()
 }
 
-// Returns the code that the merge is refused with, if it is.
+// Returns the code that the merge is refused with, if it is. Only `source` may be an old id.
 pub fn Model.merge(edit self, source: Int, target: Int) -> Text? {
-  if source == target { return none }
+  if @now_called[source] == target { return none }
+  if @now_called[source] != source { return "already_merged" }
   (from, into) = (@shape(source), @shape(target))
   if from.size() != into.size() { return "different_lengths" }
   if @pinned.has(source) or (@pinned.has(target) and union(from, into) != into) { return "pinned" }

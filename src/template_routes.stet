@@ -11,6 +11,7 @@ import ./inputs { PageSize }
 import ./merging
 import ./periods { Step }
 import ./state { database, State, TemplateId }
+import ./validity { is_current, is_valid }
 
 pub fn add_routes(edit router: http.Router<Text>) {
   router.read("GET /templates", list)
@@ -83,31 +84,57 @@ data Merged is Json { template: format.Flat<TemplateView>, covered_left: Int }
 
 const max_covered_per_merge = 5_000
 
-// Two ids that already stand for one template are left alone, so a merge is safe to repeat.
 fn merge(
   maintainer: Maintainer,
   request: Request,
   id: TemplateId,
   wanted: MergeWanted,
 ) -> Response {
-  database.write(request, maintainer.caller, (state, _) => {
-    (source, target) = (inputs.template_id(state, id), inputs.template_id(state, wanted.into))
-    if source != target {
-      merging.merge(edit state, source, target) catch refusal {
-        fail match refusal {
-          :different_lengths => error.conflict(
-            "The templates have different numbers of words.",
-            code: "different_lengths",
-          )
-          :pinned => error.conflict("That would change a pinned template.", code: "pinned")
-        }
+  database.write(
+    request,
+    maintainer.caller,
+    (state, _) => http.json_of(200, merge_as_asked(edit state, id, wanted)),
+  )
+}
+
+// Two ids that already stand for one template are left alone, so a merge is safe to repeat.
+fn merge_as_asked(edit state: State, id: TemplateId, wanted: MergeWanted) -> Merged {
+  // Unless the covered ones were asked for, no template goes but the one whose own id was named.
+  claim every other: TemplateId {
+    if is_current(old state, other) and not is_current(state, other) {
+      other == id or wanted.and_covered
+    }
+  }
+
+  // Whatever is asked for, an old id can't bring two templates together, and nothing changes.
+  claim if not is_current(old state, id)
+      and (old state).current_id(id) != (old state).current_id(wanted.into)
+      and is_valid(old state) {
+    fails and identical(state, old state)
+  }
+
+  // A repeat is never refused.
+  claim if (old state).current_id(id) == (old state).current_id(wanted.into)
+      and is_current(old state, (old state).current_id(id)) {
+    succeeds
+  }
+
+  (source, target) = (inputs.template_id(state, id), inputs.template_id(state, wanted.into))
+  if source != target {
+    merging.merge(edit state, source, target) catch refusal {
+      fail match refusal {
+        :different_lengths => error.conflict(
+          "The templates have different numbers of words.",
+          code: "different_lengths",
+        )
+        :pinned => error.conflict("That would change a pinned template.", code: "pinned")
       }
     }
+  }
 
-    limit = if wanted.and_covered { max_covered_per_merge } else { 0 }
-    covered_left = merging.merge_covered(edit state, target, limit)
-    http.json_of(200, Merged { template: format.Flat { value: view(state, target) }, covered_left })
-  })
+  limit = if wanted.and_covered { max_covered_per_merge } else { 0 }
+  covered_left = merging.merge_covered(edit state, target, limit)
+  Merged { template: format.Flat { value: view(state, target) }, covered_left }
 }
 
 data ValueView is Json { value: Text, count: Int }
