@@ -19,8 +19,6 @@
 - **Should a word with a digit always be a blank?** A release that turns status 200 into 500 flags
   nothing. Text without spaces, as in Chinese, is one word, so all such lines with a digit share `<#>`.
   The other way is to keep some numbers as fixed words, and to split such text.
-- **Should a merge accept an old ID as its source?** It does, so a maintainer with a stale list merges
-  away that ID's survivor, for good. The other way is a 409.
 - **Will a template gather hundreds of thousands of IDs?** Listing its lines or counts takes a second for
   each 120,000. Merging it away worked with 450,000 and got 413 with 600,000, though others can still be
   merged into it. Lifting that takes another way of saving IDs.
@@ -33,12 +31,15 @@
 2. Every accepted line is counted once, at its own timestamp. A refused batch leaves no trace, and a
    batch that I retry under the same idempotency key isn't counted again.
 3. A template that I pinned never grows more general.
-4. A merge loses no count, and every template ID that I was ever given still works.
+4. A merge loses no count, and every template ID that I was ever given still works. The one exception is
+   that an old ID can't be merged into another template than its survivor (rule 8).
 5. A surge is a rise in a template's share of the traffic, so doubling everything flags nothing.
    For that, the same line always goes to the same template.
 6. Only shippers add lines, only engineers and maintainers read them, and only maintainers pin and merge.
 7. A blank with at most 100 different values shows every one with its true count, and no blank's list
    is empty. Data from earlier releases is the exception (below).
+8. A merge only removes the template whose own current ID I named, and those that I asked for by
+   `and_covered`.
 
 ## Other rules
 - Words are separated by spaces, tabs, CR, LF and ``= , ; ( ) [ ] { } < > | ? & "``. `:` and `'` separate too, except inside a word.
@@ -52,7 +53,9 @@
 - One that's part of a longer word, as in `ERROR:root:mail`, `status:failed` or a colored `ERROR`, keeps lines apart too. The rest of that word may vary, and its blank is then shown as `<*:error>` or `<#:error>`. A part ends at anything but an ASCII letter, a digit or `'`, so `TimeoutError` has none.
 - Merging templates that differ in such parts makes one that takes any of them, in every blank. No line widens it after that.
 - A pinned template still takes the lines that it covers. It can't be merged away, and can only take in a template that it already covers.
-- An old ID acts as its survivor in every route, including a pin or a merge. Merging a template into itself changes nothing.
+- An old ID acts as its survivor in every read, in a pin, and as a merge's `into`.
+- If a merge's two IDs already stand for one template, it gets 200, and only `and_covered` changes anything.
+- Any other merge from an old ID gets 409 `already_merged`, which names the survivor, and changes nothing, even with `and_covered`. An unknown ID's 404 comes before that, and `pinned` and `different_lengths` come after.
 - After a merge, reports on earlier periods show the merged template too.
 - A line is counted at its own timestamp, however far in the past or the future.
 - A period has to start and end on a whole minute, or on a whole `step` in UTC. A series has at most 20,000 steps. Two periods may overlap or differ in length.

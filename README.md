@@ -46,7 +46,7 @@ two logins are one template, `user <*> logged in from <#>`, whose share hasn't m
 | `GET /templates/:id/lines?from&cursor&limit` | engineer | Its lines, in time order, and then in the order that they arrived |
 | `GET /compare?before_from&before_to&after_from&after_to&factor&limit` | engineer | What `appeared`, `vanished` and `surged`. A surge is a share of traffic that's at least `factor` (2) times what it was |
 | `PUT` or `DELETE /templates/:id/pin` | maintainer | Pins the template, or takes the pin off |
-| `POST /templates/:id/merge` | maintainer | Merges it `{"into": ID}`. With `"and_covered": true`, up to 5,000 others that the result covers are merged in too. `covered_left` says how many remain |
+| `POST /templates/:id/merge` | maintainer | Merges it `{"into": ID}`. With `"and_covered": true`, up to 5,000 others that the result covers are merged in too. `covered_left` says how many remain. If `:id` was already merged into some other template, the reply is 409 `already_merged` |
 | `GET /healthz` | anyone | Says whether the server is ready |
 
 A maintainer can also do all that an engineer can. Times are RFC 3339, and a period includes its start
@@ -77,6 +77,10 @@ lines took about 75 seconds to ship, and comparing them took 12 ms.
 - *Merges.* The survivor gets the source's total, its count in every period, its ID and every ID that
   it had gathered. No other template's count or ID moves. A merge of two templates is refused just when
   they differ in length or it would change or remove a pinned one, and then changes nothing.
+- *Stale IDs.* Without `and_covered`, a merge removes no template but the one whose own ID is in its
+  path. With or without it, a merge from an old ID into another template than its survivor is refused,
+  and changes nothing. One whose IDs already stand for one template isn't refused. Which error a
+  refusal gets is only tested.
 - *IDs.* Every template ID that was given out leads to a template, and no route parts two IDs that
   stood for one.
 - *Pins.* No route changes the pattern of a pinned template, or merges it away.

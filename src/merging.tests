@@ -12,8 +12,8 @@ test "a chain of merges keeps every count, id, value and line" {
     _ = ship(["link  down", "link failed"])
     expect compare_at_noon().int_at("appeared.total") == 2
     expect merge_templates(1, 2).text_at("text") == "link  <*>"
-    expect merge_templates(1, 3).int_at("id") == 3
-    expect merge_templates(2, 3).int_at("count") == 4
+    expect merge_templates(2, 3).int_at("id") == 3
+    expect merge_templates(1, 3).int_at("count") == 4
     power_loss()
     start([])
 

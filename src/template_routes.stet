@@ -121,6 +121,10 @@ fn merge_as_asked(edit state: State, id: TemplateId, wanted: MergeWanted) -> Mer
 
   (source, target) = (inputs.template_id(state, id), inputs.template_id(state, wanted.into))
   if source != target {
+    if source != id {
+      fail error.conflict("That was already merged into template {source}.", code: "already_merged")
+    }
+
     merging.merge(edit state, source, target) catch refusal {
       fail match refusal {
         :different_lengths => error.conflict(
