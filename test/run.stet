@@ -14,6 +14,9 @@ data Line is Json { text: Text }
 data Lines is Json { lines: List<Line> }
 data Templates is Json { templates: List<Line>, next: Text? }
 data Findings is Json { total: Int, templates: List<Line> }
+data Value is Json { value: Text }
+data Blank is Json { common: List<Value> }
+data Blanks is Json { blanks: List<Blank> }
 data Report is Json { lines_after: Int, appeared: Findings, vanished: Findings, surged: Findings }
 
 const shipper_token: Literal = "shipper-token-for-the-script"
@@ -79,6 +82,13 @@ fn check_longest(rows: [Line], count: Int) {
 fn check_largest_replies(shipper: web.Client, engineer: web.Client, edit rng: random.Rng) {
   for _ in 0..100 { _ = ship(shipper, 13, [padded("1"), padded("2")]) }
   check_longest(get_large<Lines>(engineer, "/templates/1/lines?limit=200").lines, 200)
+
+  for i in 100..200 {
+    _ = ship(shipper, 13, ["{padded("{i}").first_bytes(201)} ".repeat(128)])
+  }
+
+  blanks = get_large<Blanks>(engineer, "/templates/2/values").blanks
+  if blanks.count(blank => blank.common.size == 100) != 128 { panic("common values were lost") }
 
   for _ in 0..200 {
     texts = List.filled_by(3, _ => padded(random_words(edit rng, 1).trim()))
