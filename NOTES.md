@@ -1,30 +1,7 @@
 # Notes
 
 ## Open questions
-- **How long are lines kept?** The spec says that every line can be rebuilt, so none is ever deleted.
-  When the disk is full, new batches are refused. Patterns are kept for good too, in memory, even after
-  a merge. With a limit of 256 MB, 77,000 templates of 30 words were enough for batches to get 503.
-- **Is a pin forever?** The spec says "never". Here a maintainer can take a pin off again, so that a
-  mistaken one can be undone. Nothing else lifts it.
-- **Who merges?** The spec doesn't say. A merge can't be undone, so only a maintainer makes one. The
-  service has no need to, since a line joins any unpinned template that's close enough to it.
-- **Is there one stream of logs, or one for each application?** There is one. Every shipper feeds the
-  same templates and the same traffic total, and every engineer can read every line.
-- **May a shipper learn anything from its receipts?** It can't read lines, but the IDs that it gets back
-  show how many lines there are, and whether its own fits a template that others' lines made.
-- **Should a short message in a long wrapper count as new?** It can go into another's blanks, and then
-  no report shows it. In a JSON line with three more fields, `"msg":"cache flushed"` joins
-  `"msg":"payment accepted"`. A pin stops that for one template. Smaller limits on widening would stop it
-  for all, and make more templates.
-- **Should a word with a digit always be a blank?** A release that turns status 200 into 500 flags
-  nothing. Text without spaces, as in Chinese, is one word, so all such lines with a digit share `<#>`.
-  The other way is to keep some numbers as fixed words, and to split such text.
-- **Will a template gather hundreds of thousands of IDs?** Listing its lines or counts takes a second for
-  each 120,000. Merging it away worked with 450,000 and got 413 with 600,000, though others can still be
-  merged into it. Lifting that takes another way of saving IDs.
-- **Should templates from earlier releases give up their bad news?** Their blanks still take a word such
-  as `status:failed`, since moving those lines would break rule 5. They no longer widen. A new `DATA`
-  folder has none of them. The other way is to move the lines, and have one report with false changes.
+None.
 
 ## Rules that must always hold
 1. Every line that I shipped comes back exactly as I sent it, however its template has changed since.
@@ -42,16 +19,22 @@
    `and_covered`.
 
 ## Other rules
+- Lines are kept forever, and so are patterns, even after a merge.
+- There's one stream of logs. Every shipper feeds the same templates and the same traffic total, and every engineer can read every line.
+- A shipper can't read lines, but the IDs on its receipts show how many there are, and whether its own fits a template that others' lines made.
 - Words are separated by spaces, tabs, CR, LF and ``= , ; ( ) [ ] { } < > | ? & "``. `:` and `'` separate too, except inside a word.
 - A line has at most 128 words. The 128th holds all the rest of the line, even its spacing.
 - Only lines with the same number of words share a template, and only such templates can be merged.
 - The separators between words don't affect matching, and a template shows those of its first line. Other marks are part of a word, so `full.` isn't `full`.
 - A word with a digit is a blank from the start, shown as `<#>`. So statuses 200 and 500 share a template, and differ in its common values.
+- Text without spaces, as in Chinese, is one word, so all such lines with a digit share `<#>`.
 - A line stays with the first template that ever covered it, or with what that was merged into.
-- A line that none covers widens the closest unpinned template, if that keeps two fixed words for each `<*>`. Otherwise it starts a new one.
+- A line that none covers widens the closest unpinned template, if that keeps two fixed words for each `<*>`. Otherwise it starts a new one. So a new short message in a long wrapper, such as JSON, can go into another's blanks, and then no report shows it.
 - An alarm word, such as "error" or "failed", never goes in a blank unless a maintainer's merge put one there. src/alarms.stet lists them.
 - One that's part of a longer word, as in `ERROR:root:mail`, `status:failed` or a colored `ERROR`, keeps lines apart too. The rest of that word may vary, and its blank is then shown as `<*:error>` or `<#:error>`. A part ends at anything but an ASCII letter, a digit or `'`, so `TimeoutError` has none.
+- Templates from releases before that rule keep their lines, so their blanks still take a word such as `status:failed`. They no longer widen.
 - Merging templates that differ in such parts makes one that takes any of them, in every blank. No line widens it after that.
+- A maintainer can take a pin off again. Nothing else lifts it.
 - A pinned template still takes the lines that it covers. It can't be merged away, and can only take in a template that it already covers.
 - An old ID acts as its survivor in every read, in a pin, and as a merge's `into`.
 - If a merge's two IDs already stand for one template, it gets 200, and only `and_covered` changes anything.
@@ -65,6 +48,4 @@
 - A blank's commonest value comes first, and equal counts go in byte order.
 - Counts that an earlier release lost don't come back, and `undercount` still allows for them. A list that it left empty stays so until its template gets another line.
 - A value of over 200 bytes is tallied by its first 200 and "…". The line itself keeps all of it.
-- A batch that needs over 10 s of CPU time gets 422, and has to be sent in smaller parts. That happens once there are thousands of long templates made from a tiny vocabulary, and other writers wait meanwhile.
-- A batch gets 413, and has to be split too, if its templates have too many common values to save at once. That took 1,000 templates with 100 blanks of 36-byte values.
 - The server won't start unless all three roles have tokens, and no token has two roles.

@@ -1,7 +1,7 @@
 # Log Pattern Counter
 
 An HTTP service that learns templates from raw log lines, and reports which kinds of message are new,
-surging or missing after a release. NOTES.md says how lines are clustered, and what's still open.
+surging or missing after a release. NOTES.md says how lines are clustered.
 
 ## Running it
 Build it with `stet build`. Each role has a list of `name:token` pairs, separated by commas. Use long
@@ -54,8 +54,23 @@ but not its end. `limit` is 50 unless you ask for up to 200, and a page's `next`
 A page of very long templates may be shorter. Other replies can reach 240 MB, and one that the server
 hasn't the memory for gets a 507 or a 500, so ask for fewer rows.
 
-A batch may have 1,000 lines and 1 MiB, and a line 64 KiB. On a four-core machine, a million ordinary
-lines took about 75 seconds to ship, and comparing them took 12 ms.
+## Limits
+A batch may have 1,000 lines and 1 MiB, and a line 64 KiB. The rest were measured on a four-core machine.
+- *Speed.* A million lines with three IDs each took 56 seconds to ship if they were of 100 templates,
+  150 if of 1,000, and 260 if of 10,000.
+- *Disk.* No line is ever deleted, so when the disk is full, new batches are refused.
+- *Memory.* Every pattern stays in memory, even after a merge. With `STET_MEMORY` at 256 MB, batches got
+  503 after 77,000 templates of 30 words.
+- *A batch's CPU time.* One that needs over 10 s gets 422, and has to be sent in smaller parts. Other
+  writers wait meanwhile. That takes many long templates from a tiny vocabulary. With lines drawn at
+  random from 10 words, the fifth full batch got it if they were 30 words long, and the second if 100.
+- *A batch's size.* One gets 413, and has to be split too, if its rows come to over 64 MiB. Those include
+  all the common values of each template that it has a line for. A batch of 1,000 templates, each with
+  20 blanks of 36-byte IDs, got it once each blank had 83 values.
+- *A template's old IDs.* With 450,000, listing its lines took 5 s, and so did merging it away. With
+  600,000, merging it away got 413, though others can still be merged into it.
+
+Back up `DATA` before an upgrade. This release opens an earlier one's data, but that can't open this one's.
 
 ## What's checked
 **Proved**
@@ -75,8 +90,8 @@ lines took about 75 seconds to ship, and comparing them took 12 ms.
 - *Doubling.* If every line is in one period twice as often as in the other, or any other whole number
   of times, the report flags nothing, whatever was learned, pinned or merged meanwhile.
 - *Merges.* The survivor gets the source's total, its count in every period, its ID and every ID that
-  it had gathered. No other template's count or ID moves. A merge of two templates is refused just when
-  they differ in length or it would change or remove a pinned one, and then changes nothing.
+  it had gathered. No other template's count or ID moves. A merge of two current templates is refused just
+  when they differ in length or it would change or remove a pinned one, and then changes nothing.
 - *Stale IDs.* Without `and_covered`, a merge removes no template but the one whose own ID is in its
   path. With or without it, a merge from an old ID into another template than its survivor is refused,
   and changes nothing. One whose IDs already stand for one template isn't refused. Which error a
@@ -90,7 +105,7 @@ lines took about 75 seconds to ship, and comparing them took 12 ms.
   The handlers' few lines in between are only tested, such as which period is "before". For lines, the
   proof is of `ship_and_read`, which makes the same calls as the two handlers.
 - They're about calls that return. That a good request doesn't get a 500 is only tested. A huge batch
-  or merge can also be refused for its size, and then changes nothing (NOTES.md).
+  or merge can also be refused for its size, and then changes nothing (see Limits).
 - Most start from a valid store (src/validity.stet and src/homes.stet). A new one is valid and every
   route keeps it so, but nothing checks the rows that another release saved.
 - They take the toolchain's word for what its store does.
