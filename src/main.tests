@@ -99,6 +99,17 @@ test "opposite merges that race with a batch leave one template with every line"
   })
 }
 
+test "of two merges that race for one template, the loser removes nothing" {
+  with_server(() => {
+    _ = ship(["link up", "link down", "link slow"])
+    (first, second) =
+      simulate(only: [], () => tasks.all(() => merge_templates(2, 1), () => merge_templates(2, 3)))
+
+    expect [first.status(), second.status()].sorted() == [200, 409]
+    for id in [1, 3] { expect engineer().get("/templates/{id}").int_at("id") == id }
+  })
+}
+
 fn ship_with_key(name: Str) -> Reply {
   shipper()
     .with_header("idempotency-key", name)
