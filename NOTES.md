@@ -17,6 +17,11 @@ None.
    is empty. Data from earlier releases is the exception (below).
 8. A merge only removes the template whose own current ID I named, and those that I asked for by
    `and_covered`.
+9. A value is judged against its own template's lines. If each of a template's lines comes twice as often
+   in one period, or any other multiple, none of its values is flagged, whatever other traffic does.
+10. Every count in a row of `/compare/values` is the true number of my lines, even after widening, merges
+    and restarts, and no value that meets the rules is missed. A comparison that's too large to finish
+    gets an error, and never a partial or estimated answer.
 
 ## Other rules
 - Lines are kept forever, and so are patterns, even after a merge.
@@ -42,10 +47,14 @@ None.
 - After a merge, reports on earlier periods show the merged template too.
 - A line is counted at its own timestamp, however far in the past or the future.
 - A period has to start and end on a whole minute, or on a whole `step` in UTC. A series has at most 20,000 steps. Two periods may overlap or differ in length.
-- "Appeared" and "vanished" look only at the two periods, and one line is enough. So if a period has no traffic, everything in the other is listed.
-- Each list in a report starts with the templates whose share moved the most. Moves are compared exactly, and of equal ones the lower ID comes first.
+- "Appeared" and "vanished" look only at the two periods. So if a period has no traffic, `/compare` lists every template in the other that has `min_count` lines.
+- `min_count` and `min_percent` are asked of the after period, or of the before period for what vanished. They only leave rows out, of a list and its `total`. Verdicts and shares come from all the lines.
+- Each list in a report starts with the share that moved the most. Moves are compared exactly, and equal ones go by template ID, then blank, then the value's byte order.
+- `/compare/values` looks only at templates that have lines in both periods, and at their blanks as they stand now. So a word counts even if it was fixed, or under another template, when its line arrived.
+- A row's `example` is the earliest line with that value in that blank, in the after period (before, if it vanished). Of equal timestamps, it's the lowest ID.
+- A bad query's 400 comes before an unknown `template`'s 404.
 - Past 100 different values, a blank lists from 1 to 100 that really occurred there. No count is 0, above the true one, or short by more than `undercount`, and a value that's left out occurred at most `undercount` times. `undercount` is at most 1/21 of the template's lines.
 - A blank's commonest value comes first, and equal counts go in byte order.
 - Counts that an earlier release lost don't come back, and `undercount` still allows for them. A list that it left empty stays so until its template gets another line.
-- A value of over 200 bytes is tallied by its first 200 and "…". The line itself keeps all of it.
+- Among common values, one of over 200 bytes is tallied by its first 200 and "…". The line itself keeps all of it, and `/compare/values` uses all of it.
 - The server won't start unless all three roles have tokens, and no token has two roles.
