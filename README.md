@@ -44,7 +44,7 @@ two logins are one template, `user <*> logged in from <#>`, whose share hasn't m
 | `GET /templates/:id/values` | engineer | Up to 100 common values for each blank. Once it has had more, a count may be short by up to `undercount` |
 | `GET /templates/:id/counts?from&to&step` | engineer | Its count in each `minute` (the default), `hour` or `day` |
 | `GET /templates/:id/lines?from&cursor&limit` | engineer | Its lines, in time order, and then in the order that they arrived |
-| `GET /compare?before_from&before_to&after_from&after_to&factor&limit` | engineer | What `appeared`, `vanished` and `surged`. A surge is a share of traffic that's at least `factor` (2) times what it was |
+| `GET /compare?before_from&before_to&after_from&after_to&factor&min_count&limit` | engineer | The templates that `appeared`, `vanished` and `surged`. A surge is a share of traffic that's at least `factor` (2) times what it was. Each needs `min_count` (1) lines |
 | `PUT` or `DELETE /templates/:id/pin` | maintainer | Pins the template, or takes the pin off |
 | `POST /templates/:id/merge` | maintainer | Merges it `{"into": ID}`. With `"and_covered": true`, up to 5,000 others that the result covers are merged in too. `covered_left` says how many remain. If `:id` was already merged into some other template, the reply is 409 `already_merged` |
 | `GET /healthz` | anyone | Says whether the server is ready |

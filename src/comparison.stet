@@ -9,7 +9,7 @@ import ./access { Reader }
 import ./census { in_period }
 import ./counts
 import ./homes
-import ./inputs { PageSize }
+import ./inputs { MinCount, PageSize }
 import ./listings
 import ./pattern { InnerAlarms, Slot }
 import ./periods { Period }
@@ -28,6 +28,7 @@ data Wanted is http.Query {
   after_from: time.Timestamp,
   after_to: time.Timestamp,
   factor: Factor = 2,
+  min_count: MinCount = 1,
   limit: PageSize = 50,
 }
 
@@ -44,13 +45,20 @@ data Report is Json {
   surged: Findings,
 }
 
-data Question { before: Period, after: Period, factor: Factor, limit: PageSize }
+data Question {
+  before: Period,
+  after: Period,
+  factor: Factor,
+  min_count: MinCount,
+  limit: PageSize,
+}
 
 fn show(_: Reader, request: Request, wanted: Wanted) -> Response {
   question = Question {
     before: inputs.period("before_from", wanted.before_from, "before_to", wanted.before_to),
     after: inputs.period("after_from", wanted.after_from, "after_to", wanted.after_to),
     factor: wanted.factor,
+    min_count: wanted.min_count,
     limit: wanted.limit,
   }
 
@@ -128,8 +136,11 @@ fn findings(state: State, question: Question, shifts: [Shift], verdict: Verdict)
     any id: TemplateId { verdict_for(state, question, id) == verdict }
   }
 
-  var found =
-    shifts.filter(shift => verdicts.judge(shift.before, shift.after, question.factor) == verdict)
+  var found = shifts.filter(shift => {
+    verdicts.judge(shift.before, shift.after, question.factor) == verdict
+      and verdict.evidence(shift.before, shift.after).count >= question.min_count
+  })
+
   ranking.rank(edit found)
   prove if are_true(state, question, shifts) { are_all_with(state, question, verdict, found) }
 
@@ -196,16 +207,17 @@ spec fn shows(list: Findings, shifts: [Shift], limit: Int) -> Bool {
     }
 }
 
-// The verdict that a template's saved lines call for.
+// The list that a template's saved lines put it in.
 spec fn verdict_for(state: State, question: Question, id: TemplateId) -> Verdict? {
   (was, was_out_of) =
     (in_period(state, id, question.before), in_period(state, none, question.before))
   (now, now_out_of) = (in_period(state, id, question.after), in_period(state, none, question.after))
-  if was == 0 {
-    return if now > 0 { :appeared } else { none }
+  if now == 0 {
+    return if was >= question.min_count { :vanished } else { none }
   }
 
-  if now == 0 { return :vanished }
+  if now < question.min_count { return none }
+  if was == 0 { return :appeared }
   if 100 * now * was_out_of >= question.factor.units * was * now_out_of { :surged } else { none }
 }
 

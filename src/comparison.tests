@@ -32,6 +32,33 @@ test "a release shows what appeared, vanished and surged" {
   })
 }
 
+test "min_count leaves out rare templates, and changes no verdict or share" {
+  with_server(() => {
+    _ = ship(
+      traffic([("cache is warm", 5), ("retrying job 7", 1), ("user logged in", 94)]),
+      at: before_noon,
+    )
+    _ = ship(traffic([("retrying job 7", 6), ("hello there", 4), ("user logged in", 90)]))
+    hello = `{"total":1,"templates":[{"template":4,"text":"hello there","before":0,"after":4}]}`
+    cache = `{"total":1,"templates":[{"template":1,"text":"cache is warm","before":5,"after":0}]}`
+    retry =
+      `{"total":1,"templates":[{"template":2,"text":"retrying job <#>","before":1,"after":6}]}`
+    nothing = `{"total":0,"templates":[]}`
+    for (options, lists) in [
+      ("", [hello, cache, retry]),
+      ("&min_count=5", [nothing, cache, retry]),
+      ("&min_count=6", [nothing, nothing, retry]),
+      ("&min_count=7", [nothing, nothing, nothing]),
+    ] {
+      report = compare_at_noon(options)
+      expect report.int_at("lines_before") == 100 and report.int_at("lines_after") == 100
+      for i, list in ["appeared", "vanished", "surged"] { expect report.json_at(list) == lists[i] }
+    }
+
+    expect compare_at_noon("&min_count=0").status() == 400
+  })
+}
+
 // In floating point, 0.3 - 0.1 is a little less than 0.4 - 0.2.
 test "of two shares that moved equally, the lower id is listed first" {
   with_server(() => {

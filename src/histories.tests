@@ -197,9 +197,9 @@ fn check_report(model: Model, edit rng: random.Rng) {
   (before, after) = (random_period(edit rng), random_period(edit rng))
   percent = pick(edit rng, [101, 150, 200])
   factor = "{percent / 100}.{(percent % 100).zero_pad(2)}"
-  limit = pick(edit rng, [1, 3, 200])
-  expect compare(before, after, "factor={factor}&limit={limit}")
-    == model.report(before, after, percent, limit)
+  (min_count, limit) = (pick(edit rng, [1, 1, 2, 5]), pick(edit rng, [1, 3, 200]))
+  expect compare(before, after, "factor={factor}&min_count={min_count}&limit={limit}")
+    == model.report(before, after, percent, min_count, limit)
 }
 
 fn check_template(model: Model, edit rng: random.Rng, id: Int) {

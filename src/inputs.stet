@@ -6,6 +6,9 @@ import ./state { State, TemplateId }
 
 pub type PageSize = Int where 1 <= it <= 200
 
+// The fewest lines that a row of a report may rest on.
+pub type MinCount = Int where it >= 1
+
 // The current id of the template that a caller names, by any id that it has ever had.
 pub fn template_id(state: State, given: TemplateId) -> TemplateId {
   id = state.current_id(given)

@@ -203,7 +203,14 @@ pub data Report is Json {
 }
 
 // `percent` is the factor, times 100.
-pub fn Model.report(self, before: Minutes, after: Minutes, percent: Int, limit: Int) -> Report {
+pub fn Model.report(
+  self,
+  before: Minutes,
+  after: Minutes,
+  percent: Int,
+  min_count: Int,
+  limit: Int,
+) -> Report {
   lines_before = @shipped.count(line => before.from <= line.minute < before.to)
   lines_after = @shipped.count(line => after.from <= line.minute < after.to)
 
@@ -221,6 +228,10 @@ pub fn Model.report(self, before: Minutes, after: Minutes, percent: Int, limit: 
     )
   }
 
+  rows.retain(
+    ((finding, _, _)) => (if finding.after == 0 { finding.before } else { finding.after })
+      >= min_count
+  )
   rows.sort_by(((finding, was, now)) => (-(now - was).abs(), finding.template))
   Report {
     lines_before,

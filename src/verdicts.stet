@@ -35,6 +35,11 @@ pub fn judge(before: Share, after: Share, factor: Factor) -> Verdict? {
   if share_after * 100 >= share_before * factor.units { :surged } else { none }
 }
 
+// Chooses the period whose lines are the evidence for a verdict.
+pub fn Verdict.evidence<T: Copy>(self, before: T, after: T) -> T {
+  if self is :vanished { before } else { after }
+}
+
 // Doubling everything flags nothing, and nor does any other multiple, up or down.
 pub proof fn more_of_the_same_flags_nothing(few: Share, many: Share, times: Int, factor: Factor) {
   require times >= 1, many.count == few.count * times, many.total == few.total * times
