@@ -148,8 +148,8 @@ pub fn rebuild(state: State, line: Line) -> Split {
     if is_packed_as(state, line, split) { result == split }
   }
 
-  version = state.versions.get(line.version) else panic("no version is removed")
-  packing.unpack(version.pattern, line.packed) else panic("a line was packed for its version")
+  packing.unpack(state.pattern_of(line.version), line.packed)
+    else panic("a line was packed for its version")
 }
 
 // The line's word in each blank that the template has now.

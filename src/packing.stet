@@ -50,6 +50,41 @@ pub fn unpack(pattern: Pattern, packed: Packed) -> Split? {
   Split { gaps, words }
 }
 
+// A saved line's word in each blank of a pattern that covers the one it was packed for. It copies
+// no text, since a report asks this of millions of lines.
+pub fn values_under(wider: Pattern, pattern: Pattern, packed: Packed) -> List<Str> {
+  claim every line: Split {
+    if stands_for(pattern, packed, line) and wider.covers(pattern) {
+      result.size == blanks_before(wider.slots, wider.slots.size)
+        and every i in 0..wider.slots.size {
+          not wider.slots[i].is_blank()
+            or result.get(blanks_before(wider.slots, i)) == line.words[i]
+        }
+    }
+  }
+
+  var values = List<Str>(), used = 0
+  for i, slot in pattern.slots {
+    invariant used == blanks_before(pattern.slots, i)
+    invariant if wider.covers(pattern) {
+      values.size == blanks_before(wider.slots, i) and every j in 0..i {
+        not wider.slots[j].is_blank()
+          or values.get(blanks_before(wider.slots, j)) == word_at(pattern.slots, packed.values, j)
+      }
+    }
+
+    match slot.fixed_word() {
+      some(word) => if wider.slots[i].is_blank() { values.push(word) }
+      none => {
+        values.push(packed.values[used])
+        used += 1
+      }
+    }
+  }
+
+  values
+}
+
 // Any text that's packed under any pattern is rebuilt byte for byte.
 pub proof fn is_rebuilt_exactly(pattern: Pattern, text: Str) {
   claim if pack(pattern, words.split(text)) is some(packed) {

@@ -77,6 +77,8 @@ fn Slot.widened(self, other: Slot) -> Slot {
   if Slot.value.covers(self) and Slot.value.covers(other) { :value } else { :anything }
 }
 
+pub fn Pattern.blank_count(self) -> Size { @slots.count(slot => slot.is_blank()) }
+
 // Whether every line that fits `other` fits this pattern too.
 pub fn Pattern.covers(self, other: Pattern) -> Bool {
   @slots.size == other.slots.size

@@ -104,6 +104,10 @@ pub fn State.template(self, id: TemplateId) -> Template {
   @templates.get(id) else panic("a stored id names a template")
 }
 
+pub fn State.pattern_of(self, id: VersionId) -> Pattern {
+  @versions.get(id)?.pattern else panic("no version is removed")
+}
+
 pub fn State.tallies_of(self, id: TemplateId) -> List<Tally> {
   @tallies.get(id) else panic("a template has tallies")
 }
