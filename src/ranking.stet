@@ -1,4 +1,4 @@
-// The order of the templates in each list of a report.
+// The order of the rows in each list of a report.
 import ./state { TemplateId }
 import ./verdicts { Share }
 
@@ -21,6 +21,18 @@ fn scaled_move(shift: Shift) -> i128 {
   max(after - before, before - after)
 }
 
+// Compares how far two shares moved, even if they're out of different totals, as the values of two
+// templates are. The products fit unless a template has billions of lines in a period, which is far
+// more than a request has the memory to read.
+pub fn compare_moves(a: Shift, b: Shift) -> Int {
+  claim result == lead_of(a, b).sign()
+
+  (first, second) = (scaled_move(a) * scale(b), scaled_move(b) * scale(a))
+  if first > second { 1 } else if first < second { -1 } else { 0 }
+}
+
+fn scale(shift: Shift) -> i128 { i128(max(shift.before.total, 1)) * max(shift.after.total, 1) }
+
 pub spec fn is_ranked(shifts: [Shift]) -> Bool {
   every j in 0..shifts.size {
     every i in 0..j {
@@ -34,9 +46,14 @@ spec fn have_same_totals(a: Shift, b: Shift) -> Bool {
 }
 
 spec fn outranks(a: Shift, b: Shift) -> Bool {
-  (first, second) = (move_of(a), move_of(b))
-  lead = first.top * second.bottom - second.top * first.bottom
+  lead = lead_of(a, b)
   lead > 0 or (lead == 0 and a.id < b.id)
+}
+
+// This is above 0 if `a` moved further than `b`, and below 0 if it moved less far.
+pub spec fn lead_of(a: Shift, b: Shift) -> Int {
+  (first, second) = (move_of(a), move_of(b))
+  first.top * second.bottom - second.top * first.bottom
 }
 
 spec data Fraction { top: Int, bottom: Int }
