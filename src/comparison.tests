@@ -1,13 +1,9 @@
 import server/scenarios { Reply }
-import ./scenes { compare_at_noon, ship, with_server }
+import ./scenes { compare_at_noon, ship, traffic, with_server }
 
 with scenarios
 
 const before_noon = "2027-03-01T11:59:59.999Z"
-
-fn traffic(kinds: [(Str, Int)]) -> List<Str> {
-  kinds.flat_map(((text, count)) => List.filled(count, text))
-}
 
 fn texts(report: Reply, list: Str) -> List<Text> {
   size = report.int_at("{list}.templates.size")

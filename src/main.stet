@@ -13,11 +13,13 @@ import ./comparison
 import ./line_routes
 import ./state { database }
 import ./template_routes
+import ./value_comparison
 
 fn add_routes(edit router: http.Router<Text>) {
   line_routes.add_routes(edit router)
   template_routes.add_routes(edit router)
   comparison.add_routes(edit router)
+  value_comparison.add_routes(edit router)
   router.health("/healthz", () => true)
 }
 

@@ -33,6 +33,7 @@ test "each role can do just its own job" {
       "/templates/1/lines",
       "/templates/1/counts?{hour}",
       "/compare?{both_hours}",
+      "/compare/values?{both_hours}",
     ]
 
     for path in reads { expect statuses("GET", path) == [401, 403, 200, 200] }
@@ -154,6 +155,7 @@ fn set_up_team(_name: Str) -> Customer {
   _ = maintainer().put("/templates/3/pin", "")
   _ = merge_templates(1, 2)
   _ = engineer().get("/compare?{both_hours}")
+  _ = engineer().get("/compare/values?{both_hours}&min_count=1&template=1")
   _ = engineer().get("/templates/1/counts?{hour}")
   Customer { people: [maintainer(), engineer(), shipper()] }
 }

@@ -23,6 +23,10 @@ data SentLine is Json { at: Text, text: Text }
 
 pub const noon = "2027-03-01T12:00:00Z"
 
+pub fn traffic(kinds: [(Str, Int)]) -> List<Str> {
+  kinds.flat_map(((text, count)) => List.filled(count, text))
+}
+
 pub fn batch(texts: [Str], at: Str = noon) -> Text {
   json.object().put("lines", texts.map(text => SentLine { at, text })).finish()
 }
@@ -34,9 +38,15 @@ pub fn ship(texts: [Str], at: Str = noon) -> Reply {
 }
 
 // Compares the hour before noon with the hour after.
-pub fn compare_at_noon(options: Str = "") -> Reply {
+pub fn compare_at_noon(options: Str = "") -> Reply { get_at_noon("/compare", options) }
+
+pub fn compare_values_at_noon(options: Str = "") -> Reply {
+  get_at_noon("/compare/values", options)
+}
+
+fn get_at_noon(path: Str, options: Str) -> Reply {
   before = "before_from=2027-03-01T11:00:00Z&before_to={noon}"
-  engineer().get("/compare?{before}&after_from={noon}&after_to=2027-03-01T13:00:00Z{options}")
+  engineer().get("{path}?{before}&after_from={noon}&after_to=2027-03-01T13:00:00Z{options}")
 }
 
 pub fn merge_templates(source: Int, target: Int) -> Reply {

@@ -1,9 +1,9 @@
-// Decides what has happened to one template between two periods.
+// Decides what has happened to one template, or to one value, between two periods.
 
 // The limit is far more lines than a disk can hold, and lets the products below fit in an i128.
 pub type Count = Int where 0 <= it <= 1_000_000_000_000_000
 
-// A template's lines in a period, out of all the lines in that period.
+// A template's lines in a period out of all the lines in it, or a value's out of its template's.
 pub data Share { count: Count, total: Count } where count <= total
 
 // How many times over a share has to grow, to be a surge.
@@ -36,7 +36,7 @@ pub fn judge(before: Share, after: Share, factor: Factor) -> Verdict? {
 }
 
 // Chooses the period whose lines are the evidence for a verdict.
-pub fn Verdict.evidence<T: Copy>(self, before: T, after: T) -> T {
+pub fn Verdict.evidence<T>(self, before: T, after: T) -> read T {
   if self is :vanished { before } else { after }
 }
 

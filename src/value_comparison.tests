@@ -1,0 +1,184 @@
+import server/scenarios { Reply, kill, start }
+import ./scenes {
+  compare_at_noon, compare_values_at_noon, engineer, merge_templates, noon, ship, traffic,
+  with_server,
+}
+
+with scenarios
+
+fn ship_at(time_of_day: Str, texts: [Str]) {
+  for part in texts.chunks(1_000) { _ = ship(part, at: "2027-03-01T{time_of_day}Z") }
+}
+
+fn ship_before(kinds: [(Str, Int)]) { ship_at("11:30:00", traffic(kinds)) }
+fn ship_after(kinds: [(Str, Int)]) { ship_at("12:30:00", traffic(kinds)) }
+
+// Every row of a report that wasn't cut, with its template and blank as in "1.0".
+fn rows(reply: Reply) -> List<Text> {
+  report = json.decode<Report>(reply.body)
+  var all = List<Text>()
+  for (name, list) in [
+    ("appeared", report.appeared),
+    ("vanished", report.vanished),
+    ("surged", report.surged),
+  ] {
+    expect list.total == list.values.size
+    for it in list.values {
+      shares = "{it.before}/{it.template_before} to {it.after}/{it.template_after}"
+      all.push("{it.template}.{it.blank} {it.value} {name}, {shares}, line {it.example}")
+    }
+  }
+
+  all
+}
+
+fn found(options: Str = "") -> List<Text> { rows(compare_values_at_noon(options)) }
+
+test "a status that surges inside a blank is reported" {
+  with_server(() => {
+    ship_before([("GET /cart status 200", 98), ("GET /cart status 500", 2)])
+    ship_after([("GET /cart status 200", 140), ("GET /cart status 500", 60)])
+    for list in ["appeared", "vanished", "surged"] {
+      expect compare_at_noon().int_at("{list}.total") == 0
+    }
+
+    expect compare_values_at_noon().body
+      == `{"appeared":{"total":0,"values":[]},"vanished":{"total":0,"values":[]},`
+        + `"surged":{"total":1,"values":[{"template":1,"text":"GET /cart status <#>","blank":0,`
+        + `"value":"500","before":2,"after":60,"template_before":100,"template_after":200,`
+        + `"example":241}]}}`
+    expect found("&factor=15") == ["1.0 500 surged, 2/100 to 60/200, line 241"]
+    expect found("&factor=15.01").is_empty()
+  })
+}
+
+test "a word that was fixed when its line arrived counts as a value" {
+  with_server(() => {
+    ship_before([("db pool main is ready", 40)])
+    ship_after([("db pool main is ready", 20), ("db pool main is exhausted", 20)])
+    expect compare_values_at_noon().text_at("appeared.values.0.text") == "db pool main is <*>"
+    for options in ["", "&min_percent=50"] {
+      expect found(options) == ["1.0 exhausted appeared, 0/40 to 20/40, line 61"]
+    }
+
+    expect found("&min_percent=51").is_empty() and found("&min_count=21").is_empty()
+    swapped = "before_from={noon}&before_to=2027-03-01T13:00:00Z&after_from=2027-03-01T11:00:00Z&after_to={noon}"
+    expect rows(engineer().get("/compare/values?{swapped}")) == [
+      "1.0 exhausted vanished, 20/40 to 0/40, line 61",
+      "1.0 ready surged, 20/40 to 40/40, line 1",
+    ]
+  })
+}
+
+test "a value is judged against its own template, and only if that's in both periods" {
+  with_server(() => {
+    ship_before([("served by web-1", 30), ("served by web-2", 10), ("cache is warm", 360)])
+    ship_after([("served by web-1", 300), ("served by web-2", 100), ("query failed on db-3", 50)])
+    templates = compare_at_noon()
+    for i, list in ["surged", "vanished", "appeared"] {
+      expect templates.int_at("{list}.total") == 1
+        and templates.int_at("{list}.templates.0.template") == i + 1
+    }
+
+    for options in ["", "&min_count=1", "&template=3"] { expect found(options).is_empty() }
+  })
+}
+
+fn ship_jobs(time_of_day: Str, from: Int, to: Int) {
+  jobs = List.filled_by(to - from, i => "job id-{from + i} ran on web-1")
+  ship_at(time_of_day, jobs.map(job => job[..]))
+}
+
+test "counts are exact among thousands of ids, which aren't listed themselves" {
+  with_server(() => {
+    ship_jobs("11:30:00", 0, 3_000)
+    ship_jobs("12:30:00", 3_000, 5_970)
+    ship_after([("job id-7 ran on web-2", 30)])
+    for options in ["", "&min_count=1"] {
+      expect found(options) == [
+        "1.1 web-2 appeared, 0/3000 to 30/3000, line 5971",
+        "1.0 id-7 surged, 1/3000 to 30/3000, line 5971",
+      ]
+    }
+
+    expect found("&min_percent=2").is_empty()
+  })
+}
+
+test "a merge brings two templates' words into one comparison, which outlasts a restart" {
+  with_server(() => {
+    ship_before([("disk is full", 30)])
+    ship_after([("disk was filled", 30)])
+    expect found().is_empty()
+    expect merge_templates(2, 1).status() == 200
+    merged: List<Text> = [
+      "1.0 was appeared, 0/30 to 30/30, line 31",
+      "1.1 filled appeared, 0/30 to 30/30, line 31",
+      "1.0 is vanished, 30/30 to 0/30, line 1",
+      "1.1 full vanished, 30/30 to 0/30, line 1",
+    ]
+
+    expect found() == merged
+    kill()
+    start([])
+    expect found() == merged
+
+    cut = json.decode<Report>(compare_values_at_noon("&template=2&limit=1").body)
+    expect cut.appeared.total == 2 and cut.vanished.total == 2 and cut.surged.total == 0
+    expect (cut.appeared.values + cut.vanished.values).map(it => "{it.template} {it.value}")
+      == ["1 was", "1 is"]
+    expect compare_values_at_noon("&template=99").status() == 404
+  })
+}
+
+test "an example is the earliest line in the period, and equal moves go in byte order" {
+  with_server(() => {
+    ship_at("11:00:00", traffic([("served by web-1", 20)]))
+    for at in ["13:00:00", "12:59:59", "12:00:00", "12:00:00"] { ship_at(at, ["served by web-2"]) }
+    ship_after([("served by web-10", 3)])
+    expect found("&min_count=3") == [
+      "1.0 web-10 appeared, 0/20 to 3/6, line 25",
+      "1.0 web-2 appeared, 0/20 to 3/6, line 23",
+      "1.0 web-1 vanished, 20/20 to 0/6, line 1",
+    ]
+  })
+}
+
+test "long values that begin alike are told apart, and shown whole" {
+  with_server(() => {
+    (old_key, new_key) = ("{"k".repeat(300)}1", "{"k".repeat(300)}2")
+    ship_before([("read {old_key}", 20)])
+    ship_after([("read {old_key}", 20), ("read {new_key}", 20)])
+    expect found() == ["1.0 {new_key} appeared, 0/20 to 20/40, line 41"]
+  })
+}
+
+test "unless it's asked otherwise, a value needs 20 lines and a list has 50" {
+  with_server(() => {
+    hosts = List.filled_by(52, i => "served by web-{i}")
+    ship_before([("served by web-99", 19)])
+    ship_after(List.filled_by(52, i => (hosts[i][..], if i == 0 { 19 } else { 20 })))
+    report = compare_values_at_noon()
+    expect report.int_at("appeared.total") == 51 and report.int_at("appeared.values.size") == 50
+    expect report.int_at("vanished.total") == 0
+  })
+}
+
+test "an empty store lists nothing, and a bad query gets 400 before an unknown template gets 404" {
+  with_server(() => {
+    expect compare_values_at_noon().status() == 200 and found().is_empty()
+    expect compare_values_at_noon("&template=99").status() == 404
+    for template in ["", "&template=99"] {
+      for bad in [
+        "min_count=0", "min_count=1.5", "min_percent=0", "min_percent=101", "factor=1", "limit=201",
+      ] {
+        expect compare_values_at_noon("&{bad}{template}").status() == 400
+      }
+
+      ragged = "before_from=2027-03-01T11:00:30Z&before_to={noon}&after_from={noon}&after_to=2027-03-01T13:00:00Z"
+      expect engineer().get("/compare/values?{ragged}{template}").status() == 400
+    }
+
+    expect compare_values_at_noon("&template=first").status() == 400
+  })
+}
