@@ -4,8 +4,8 @@ import server/access_test { Customer }
 import server/request_search
 import server/scenarios { Reply, TestClient, anonymous }
 import ./scenes {
-  batch, compare_at_noon, engineer, maintainer, merge_templates, ship, shipper, token_settings,
-  with_server,
+  batch, compare_at_noon, compare_values_at_noon, engineer, maintainer, merge_templates, ship,
+  shipper, token_settings, with_server,
 }
 
 with scenarios
@@ -108,6 +108,28 @@ test "of two merges that race for one template, the loser removes nothing" {
 
     expect [first.status(), second.status()].sorted() == [200, 409]
     for id in [1, 3] { expect engineer().get("/templates/{id}").int_at("id") == id }
+  })
+}
+
+test "a comparison that races with a batch and a merge sees each of them whole or not at all" {
+  with_server(() => {
+    _ = ship(["link 1 up", "port 1 down"], at: "2027-03-01T11:30:00Z")
+    _ = ship(["link 2 up", "port 2 down", "port 2 down"])
+    (report, _, _) = simulate(
+      only: [],
+      () => tasks.all(
+        () => compare_values_at_noon("&min_count=1&template=1"),
+        () => ship(["link 2 up", "link 2 up", "link 2 up", "port 2 down"]),
+        () => merge_templates(2, 1),
+      ),
+    )
+
+    counts = ["blank", "template_before", "after", "template_after"].map(
+      field => report.int_at("appeared.values.0.{field}")
+    )
+
+    // These are after neither, just the batch, just the merge, and both.
+    expect counts is [0, 1, 1, 1] | [0, 1, 4, 4] | [1, 2, 3, 3] | [1, 2, 7, 7]
   })
 }
 

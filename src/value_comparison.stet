@@ -17,7 +17,10 @@ import ./value_changes { Percent, Thresholds }
 import ./verdicts { Count, Factor, Verdict }
 
 pub fn add_routes(edit router: http.Router<Text>) {
-  router.with(listings.options, group => group.read("GET /compare/values", show))
+  // A million lines take seconds. Without `slow`, that's only allowed while the core is idle, and
+  // shippers keep it busy. Past the request's 30 s or its memory, the whole comparison is refused.
+  options = http.Options { ..listings.options, slow: :finish }
+  router.with(options, group => group.read("GET /compare/values", show))
 }
 
 data Wanted is http.Query {
