@@ -4,8 +4,8 @@ import random
 import time
 import server/scenarios { Reply, kill, start }
 import ./model {
-  LineView, Message, Minutes, Model, Report, Shipped, TemplateView, expect_fair, nanos_in_minute,
-  timestamp,
+  LineView, Message, Minutes, Model, Report, Shipped, TemplateView, ValueQuery, ValueReport,
+  expect_fair, nanos_in_minute, timestamp,
 }
 import ./scenes { engineer, maintainer, shipper, with_server }
 
@@ -187,19 +187,45 @@ fn check_series(model: Model, edit rng: random.Rng, id: Int) {
   }
 }
 
-fn compare(before: Minutes, after: Minutes, options: Str) -> Report {
+fn both_periods(before: Minutes, after: Minutes) -> Text {
   first = "before_from={timestamp(before.from)}&before_to={timestamp(before.to)}"
   second = "after_from={timestamp(after.from)}&after_to={timestamp(after.to)}"
-  get<Report>("/compare?{first}&{second}&{options}")
+  "{first}&{second}"
 }
+
+fn compare(before: Minutes, after: Minutes, options: Str) -> Report {
+  get<Report>("/compare?{both_periods(before, after)}&{options}")
+}
+
+fn compare_values(before: Minutes, after: Minutes, options: Str) -> ValueReport {
+  get<ValueReport>("/compare/values?{both_periods(before, after)}&{options}")
+}
+
+fn factor_of(percent: Int) -> Text { "{percent / 100}.{(percent % 100).zero_pad(2)}" }
 
 fn check_report(model: Model, edit rng: random.Rng) {
   (before, after) = (random_period(edit rng), random_period(edit rng))
   percent = pick(edit rng, [101, 150, 200])
-  factor = "{percent / 100}.{(percent % 100).zero_pad(2)}"
+  factor = factor_of(percent)
   (min_count, limit) = (pick(edit rng, [1, 1, 2, 5]), pick(edit rng, [1, 3, 200]))
   expect compare(before, after, "factor={factor}&min_count={min_count}&limit={limit}")
     == model.report(before, after, percent, min_count, limit)
+}
+
+fn check_value_report(model: Model, edit rng: random.Rng) {
+  (before, after) = (random_period(edit rng), random_period(edit rng))
+  query = ValueQuery {
+    percent: pick(edit rng, [101, 150, 200]),
+    min_count: pick(edit rng, [1, 1, 2, 5]),
+    min_percent: pick(edit rng, [1, 1, 10, 50, 100]),
+    template: if rng.below(4) == 0 { pick(edit rng, model.now_called.keys()) } else { none },
+    limit: pick(edit rng, [1, 3, 200]),
+  }
+
+  var options = "factor={factor_of(query.percent)}&limit={query.limit}"
+  options += "&min_count={query.min_count}&min_percent={query.min_percent}"
+  if query.template is some(id) { options += "&template={id}" }
+  expect compare_values(before, after, options) == model.value_report(before, after, query)
 }
 
 fn check_template(model: Model, edit rng: random.Rng, id: Int) {
@@ -220,6 +246,7 @@ test "lines, counts, values, ids, pins and reports survive any mix of steps" (se
       expect get<Templates>("/templates?limit=200").templates
         == model.current_ids().map(id => model.template_view(id))
       check_report(model, edit rng)
+      for _ in 0..3 { check_value_report(model, edit rng) }
       check_template(model, edit rng, pick(edit rng, model.now_called.keys()))
     }
 
@@ -241,5 +268,29 @@ test "doubling everything flags nothing, whatever happens in between" (seed: u64
     report = compare(before, after, "factor=1.01")
     expect report.lines_before == usual.size and report.lines_after == 2 * usual.size
     expect report.appeared.total + report.vanished.total + report.surged.total == 0
+  })
+}
+
+// The other traffic has another length, so that no merge can mix it in.
+test "a multiple of a template's lines flags none of its values, whatever other traffic does" (
+  seed: u64,
+) {
+  set_time_limit(5m)
+  with_server(() => {
+    var rng = random.new(seed), model = Model {}
+    messages = flood(edit rng) + random_messages(edit rng) + random_messages(edit rng)
+    usual = messages.filter(message => message.words.size == 2)
+    for minute in [5_000, 6_000] {
+      for _ in 0..=rng.below(3) { ship(edit model, edit rng, usual, at: [minute]) }
+      others = random_messages(edit rng).filter(message => message.words.size != 2)
+      if not others.is_empty() { ship(edit model, edit rng, others, at: [minute]) }
+      for _ in 0..4 { take_step(edit model, edit rng) }
+    }
+
+    (before, after) = (Minutes { from: 5_000, to: 6_000 }, Minutes { from: 6_000, to: 7_000 })
+    for id in model.current_ids().filter(id => model.shape(id).size() == 2) {
+      report = compare_values(before, after, "factor=1.01&min_count=1&template={id}")
+      expect report.appeared.total + report.vanished.total + report.surged.total == 0
+    }
   })
 }

@@ -246,3 +246,99 @@ fn findings(rows: [(Finding, Int, Int)], limit: Int, is_listed: fn(Int, Int) -> 
   listed = rows.filter(((_, was, now)) => is_listed(was, now)).map(row => copy row.0)
   Findings { total: listed.size, templates: copy listed.first_items(limit) }
 }
+
+pub data ValueFinding is Json {
+  template: Int,
+  text: Text,
+  blank: Int,
+  value: Text,
+  before: Int,
+  after: Int,
+  template_before: Int,
+  template_after: Int,
+  example: Int,
+}
+
+pub data ValueFindings is Json { total: Int, values: List<ValueFinding> }
+
+pub data ValueReport is Json {
+  appeared: ValueFindings,
+  vanished: ValueFindings,
+  surged: ValueFindings,
+}
+
+// `percent` is the factor, times 100.
+pub data ValueQuery { percent: Int, min_count: Int, min_percent: Int, template: Int?, limit: Int }
+
+pub fn Model.value_report(self, before: Minutes, after: Minutes, query: ValueQuery) -> ValueReport {
+  var rows = List<ValueFinding>()
+  for id in @current_ids() {
+    if query.template is some(given) and @now_called[given] != id { continue }
+    rows.extend(@every_value(id, before, after))
+  }
+
+  rows.retain(row => {
+    (count, total) = if row.after == 0 {
+      (row.before, row.template_before)
+    } else {
+      (row.after, row.template_after)
+    }
+
+    count >= query.min_count and count * 100 >= total * query.min_percent
+  })
+
+  // The second sort is stable, so it leaves ties in the order of the first.
+  rows.sort_by(row => (row.template, row.blank, row.value[..]))
+  rows.sort_with((a, b) => a.move() * b.parts() > b.move() * a.parts())
+  ValueReport {
+    appeared: value_findings(rows, query.limit, row => row.before == 0),
+    vanished: value_findings(rows, query.limit, row => row.after == 0),
+    surged: value_findings(rows, query.limit, row => {
+      row.before > 0 and row.share_after() * 100 >= row.share_before() * query.percent
+    }),
+  }
+}
+
+// A row for each value that a current template has in either period, if it has lines in both.
+fn Model.every_value(self, id: Int, before: Minutes, after: Minutes) -> List<ValueFinding> {
+  earlier = @lines_of(id).filter(line => before.from <= line.minute < before.to)
+  later = @lines_of(id).filter(line => after.from <= line.minute < after.to)
+  var rows = List<ValueFinding>()
+  if earlier.is_empty() or later.is_empty() { return rows }
+  text = @text(id)
+  for blank, place in @blanks(id) {
+    // An example comes from the after period if it can.
+    for line in later + earlier {
+      value = line.message.words[place]
+      if rows.any(row => row.blank == blank and row.value == value) { continue }
+      rows.push(ValueFinding {
+        template: id,
+        text,
+        blank,
+        value,
+        before: earlier.count(other => other.message.words[place] == value),
+        after: later.count(other => other.message.words[place] == value),
+        template_before: earlier.size,
+        template_after: later.size,
+        example: line.id,
+      })
+    }
+  }
+
+  rows
+}
+
+// A row's shares are whole numbers of these parts of its template.
+fn ValueFinding.parts(self) -> Int { @template_before * @template_after }
+fn ValueFinding.share_before(self) -> Int { @before * @parts() / @template_before }
+fn ValueFinding.share_after(self) -> Int { @after * @parts() / @template_after }
+fn ValueFinding.move(self) -> Int { (@share_after() - @share_before()).abs() }
+
+fn value_findings(
+  rows: [ValueFinding],
+  limit: Int,
+  is_listed: fn(ValueFinding) -> Bool,
+) -> ValueFindings {
+  listed = rows.filter(is_listed)
+  ValueFindings { total: listed.size, values: copy listed.first_items(limit) }
+}
