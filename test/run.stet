@@ -18,12 +18,15 @@ data Value is Json { value: Text }
 data Blank is Json { common: List<Value> }
 data Blanks is Json { blanks: List<Blank> }
 data Report is Json { lines_after: Int, appeared: Findings, vanished: Findings, surged: Findings }
+data Change is Json { text: Text, value: Text }
+data Changes is Json { total: Int, values: List<Change> }
+data ValueReport is Json { appeared: Changes, vanished: Changes, surged: Changes }
 
 const shipper_token: Literal = "shipper-token-for-the-script"
 const engineer_token: Literal = "engineer-token-for-the-script"
 
 // Starts the server, and waits until it says that it's ready.
-fn start() -> exec.Child {
+fn start(more_settings: [exec.EnvVar] = []) -> exec.Child {
   program = settings.program("PROGRAM") else panic("PROGRAM isn't set")
   options = exec.Start {
     output: :pipe,
@@ -36,12 +39,16 @@ fn start() -> exec.Child {
         name: "MAINTAINER_TOKENS",
         value: "maintainer:maintainer-token-for-the-script",
       },
-    ],
+    ] + more_settings,
   }
 
   :started(server) = exec.start(program, options) else panic("the server didn't start")
   if Exec.stream(server, :output)?.next() is none { panic("the server didn't start") }
   server
+}
+
+fn stop(server: exec.Child) {
+  if exec.stop(server, :term, 10s) is not :exited(0) { panic("the server didn't stop cleanly") }
 }
 
 fn client(token: Str) -> web.Client {
@@ -118,11 +125,46 @@ fn check_largest_replies(shipper: web.Client, engineer: web.Client, edit rng: ra
   check_longest(templates, 600)
 }
 
+fn longest_values(limit: Int) -> Url {
+  "/compare/values?before_from=2027-03-01T16:00:00Z&before_to=2027-03-01T17:00:00Z&after_from=2027-03-01T17:00:00Z&after_to=2027-03-01T18:00:00Z&factor=1.5&min_count=1&limit={limit}"
+}
+
+// A template shows the spacing of its first line, so a row's text and its value can both be as long
+// as a line. A value needs 1% of its template's lines, so it takes four templates to fill the
+// lists.
+fn check_largest_value_report(shipper: web.Client, engineer: web.Client) {
+  for name in ["a", "b", "c", "d"] {
+    _ = ship(shipper, 10, ["{name} 1{"\t".repeat(65_533)}"])
+    for i in 0..50 {
+      (vanishing, surging) = (padded("{name} {100 + i}"), padded("{name} {200 + i}"))
+      _ = ship(shipper, 16, [vanishing, vanishing])
+      _ = ship(shipper, 16, [surging])
+      _ = ship(shipper, 17, [surging, padded("{name} {300 + i}")])
+    }
+  }
+
+  report = get_large<ValueReport>(engineer, longest_values(limit: 200))
+  for list in [report.appeared, report.vanished, report.surged] {
+    whole = list.values.count(row => row.text.size == 65_538 and row.value.size == 65_534)
+    if list.total != 200 or whole != 200 { panic("a list of values was cut") }
+  }
+}
+
+// With little memory, that report is refused whole, and a shorter one still has its true totals.
+fn check_too_large(engineer: web.Client) {
+  reply = engineer.send(longest_values(limit: 200), web.Request {})
+  if not (reply is :response(refusal) and refusal.status == 507) { panic("it wasn't refused") }
+  if get_large<ValueReport>(engineer, longest_values(limit: 1)).surged.total != 200 {
+    panic("a total was cut")
+  }
+}
+
 fn main() {
   (shipper, engineer) = (client(shipper_token), client(engineer_token))
   var server = start(), rng = random.new(1), samples = List<(Int, Text)>()
 
   check_largest_replies(shipper, engineer, edit rng)
+  check_largest_value_report(shipper, engineer)
 
   // Ordinary traffic doubles at noon.
   kinds = List.filled_by(100, _ => random_words(edit rng, 8))
@@ -151,5 +193,8 @@ fn main() {
     panic("doubling everything flagged something")
   }
 
-  if exec.stop(server, :term, 10s) is not :exited(0) { panic("the server didn't stop cleanly") }
+  stop(server)
+  server = start([exec.EnvVar { name: "STET_MEMORY", value: "384M" }])
+  check_too_large(engineer)
+  stop(server)
 }
