@@ -125,3 +125,10 @@ Back up `DATA` before an upgrade. This release opens an earlier one's data, but 
 
 src/histories.tests takes the server through random batches, pins, merges and restarts. It compares
 the replies with those that src/model.tests works out from a plain list of what was shipped.
+
+slow/million.stet plants four changes among a million lines, and fails unless `/compare/values` lists just
+those within 30 s, while shipping goes on. It's too slow for `stet test`, so after `stet build`, run:
+
+```sh
+PROGRAM=tmp/main DATA=$(mktemp -d) PORT=8099 URL=http://127.0.0.1:8099 stet run slow/million.stet
+```
