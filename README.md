@@ -1,7 +1,8 @@
 # Log Pattern Counter
 
 An HTTP service that learns templates from raw log lines, and reports which kinds of message are new,
-surging or missing after a release. NOTES.md says how lines are clustered.
+surging or missing after a release, and which values changed inside them. NOTES.md says how lines are
+clustered.
 
 ## Running it
 Build it with `stet build`. Each role has a list of `name:token` pairs, separated by commas. Use long
@@ -34,6 +35,32 @@ curl -X PUT 127.0.0.1:8080/templates/3/pin -H 'Authorization: Bearer demo-mainta
 The report says that `query failed after <#> tries` appeared and `cache warmed in <#>` vanished. The
 two logins are one template, `user <*> logged in from <#>`, whose share hasn't moved.
 
+A change can also hide inside a template's blanks. Ship two more lines, and compare the values. By
+default a value needs 20 lines, so this asks for fewer:
+
+```sh
+curl 127.0.0.1:8080/lines -H 'Authorization: Bearer [REDACTED]' --json '{"lines": [
+  {"at": "2027-01-06T11:30:00Z", "text": "GET /cart status 200"},
+  {"at": "2027-01-06T12:30:00Z", "text": "GET /cart status 500"}]}'
+
+curl -G 127.0.0.1:8080/compare/values -H 'Authorization: Bearer [REDACTED]' \
+  -d before_from=2027-01-06T11:00:00Z -d before_to=2027-01-06T12:00:00Z \
+  -d after_from=2027-01-06T12:00:00Z -d after_to=2027-01-06T13:00:00Z -d min_count=1 -d template=4
+```
+
+```json
+{"appeared": {"total": 1, "values": [
+   {"template": 4, "text": "GET /cart status <#>", "blank": 0, "value": "500",
+    "before": 0, "after": 1, "template_before": 1, "template_after": 1, "example": 6}]},
+ "vanished": {"total": 1, "values": [
+   {"template": 4, "text": "GET /cart status <#>", "blank": 0, "value": "200",
+    "before": 1, "after": 0, "template_before": 1, "template_after": 1, "example": 5}]},
+ "surged": {"total": 0, "values": []}}
+```
+
+`before` and `after` count the lines with that value, out of the template's `template_before` and
+`template_after`. `blank` is the place in a line's `values`, from 0, and `example` is a line's ID.
+
 ## Routes
 | Route | Who | What it does |
 |-|-|-|
@@ -45,19 +72,28 @@ two logins are one template, `user <*> logged in from <#>`, whose share hasn't m
 | `GET /templates/:id/counts?from&to&step` | engineer | Its count in each `minute` (the default), `hour` or `day` |
 | `GET /templates/:id/lines?from&cursor&limit` | engineer | Its lines, in time order, and then in the order that they arrived |
 | `GET /compare?before_from&before_to&after_from&after_to&factor&min_count&limit` | engineer | The templates that `appeared`, `vanished` and `surged`. A surge is a share of traffic that's at least `factor` (2) times what it was. Each needs `min_count` (1) lines |
+| `GET /compare/values?before_from&before_to&after_from&after_to&factor&min_count&min_percent&template&limit` | engineer | The values that `appeared`, `vanished` and `surged` in the blanks of one `template`, or of all that have lines in both periods. A share is of the template's own lines. Each value needs `min_count` (20) lines and a share of `min_percent` (1) |
 | `PUT` or `DELETE /templates/:id/pin` | maintainer | Pins the template, or takes the pin off |
 | `POST /templates/:id/merge` | maintainer | Merges it `{"into": ID}`. With `"and_covered": true`, up to 5,000 others that the result covers are merged in too. `covered_left` says how many remain. If `:id` was already merged into some other template, the reply is 409 `already_merged` |
 | `GET /healthz` | anyone | Says whether the server is ready |
 
 A maintainer can also do all that an engineer can. Times are RFC 3339, and a period includes its start
 but not its end. `limit` is 50 unless you ask for up to 200, and a page's `next` is the following `cursor`.
-A page of very long templates may be shorter. Other replies can reach 240 MB, and one that the server
+A page of very long templates may be shorter. Other replies can reach 315 MB, and one that the server
 hasn't the memory for gets a 507 or a 500, so ask for fewer rows.
 
 ## Limits
 A batch may have 1,000 lines and 1 MiB, and a line 64 KiB. The rest were measured on a four-core machine.
 - *Speed.* A million lines with three IDs each took 56 seconds to ship if they were of 100 templates,
   150 if of 1,000, and 260 if of 10,000.
+- *Comparing values.* With a million lines in the two periods, it took 4 to 7 seconds while shipping went
+  on, whether they were of one template or 10,000. It reads every line, and one that's too large gets
+  an error and no rows. Ask again for shorter periods, or for one `template`.
+  - It gets 503 or 504 after 30 seconds. Four million lines of 100 templates only just finished, and five
+    million didn't. Comparisons share the cores, so of six at once, the slowest million took 19 seconds.
+  - It gets 507 if one template's values need over 1 GiB, or about three quarters of `STET_MEMORY`. With
+    five blanks, four million lines of one template fit, and five million didn't. A million of those
+    need about 250 MB, and a million of a 680-byte JSON line about 650 MB.
 - *Disk.* No line is ever deleted, so when the disk is full, new batches are refused.
 - *Memory.* Every pattern stays in memory, even after a merge. With `STET_MEMORY` at 256 MB, batches got
   503 after 77,000 templates of 30 words.
@@ -83,12 +119,17 @@ Back up `DATA` before an upgrade. This release opens an earlier one's data, but 
   wider pattern still has just those. Finding the alarm words in a line is only tested.
 - *Counts.* Each saved minute, hour and day, and each template's total, is the number of saved lines
   that belong in it.
-- *Reports.* Both totals are the number of lines whose timestamps are in the period. Each list is of
-  just the templates that appeared, vanished or surged, with their true counts and a true `total`. It's
-  in order of the move in share and then of ID, and is cut only at `limit`. A share that held steady or
-  fell is never a surge.
+- *`/compare`.* Both totals are the number of lines whose timestamps are in the period. Each list is of
+  just the templates that appeared, vanished or surged and have `min_count` lines, with their true counts
+  and a true `total`. It's in order of the move in share and then of ID, and is cut only at `limit`. A
+  share that held steady or fell is never a surge.
 - *Doubling.* If every line is in one period twice as often as in the other, or any other whole number
-  of times, the report flags nothing, whatever was learned, pinned or merged meanwhile.
+  of times, `/compare` flags nothing, whatever was learned, pinned or merged meanwhile.
+- *Changed values.* Given a blank's values in each period, just those that meet the rules are found, each
+  once and with its true counts. If every value is in one period some whole number of times as often as
+  in the other, none is found. A saved line gives its own word for each blank of any wider pattern, and two
+  moves in share are compared exactly. Gathering those values from the store, and putting what's found
+  into the report's lists, are only tested.
 - *Merges.* The survivor gets the source's total, its count in every period, its ID and every ID that
   it had gathered. No other template's count or ID moves. A merge of two current templates is refused just
   when they differ in length or it would change or remove a pinned one, and then changes nothing.
@@ -121,6 +162,9 @@ Back up `DATA` before an upgrade. This release opens an earlier one's data, but 
 - A template's text, `first_seen` and `last_seen`, a line's `values`, and which templates `and_covered` takes.
 - Finding the rows for a template's `counts` and `lines` routes, and paging.
 - Common values and their `undercount`.
+- For `/compare/values`: finding the templates and their lines in each period, a row's `example`, each
+  list's order, `total` and cut, and that a report too large for the memory is refused. The refusal after
+  30 seconds was only tried by hand.
 - Who may read, retries, callers at the same time, and surviving crashes and disk faults.
 
 src/histories.tests takes the server through random batches, pins, merges and restarts. It compares
