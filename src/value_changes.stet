@@ -30,6 +30,8 @@ pub fn find(before: [Str], after: [Str], thresholds: Thresholds) -> List<Change>
   } by {
     if result.first() is some(change) {
       repeats_keep_shares(change.value, before, after, times)
+
+      // Either period may be the busier one.
       repeats_keep_shares(change.value, after, before, times)
     }
   }
@@ -37,6 +39,7 @@ pub fn find(before: [Str], after: [Str], thresholds: Thresholds) -> List<Change>
   var changes = List<Change>()
   counts = count_each(before, after)
   for value, (was, now) in counts {
+    // No value comes twice, since each is a key of `counts`.
     invariant changes.all_distinct(change => change.value)
     invariant every change in changes {
       is_true(change, before, after, thresholds) and not _rest.has(change.value)

@@ -9,6 +9,8 @@ proof fn repeats_get_no_verdict(state: State, question: Question, times: Int) {
   claim every id: TemplateId { verdict_for(state, question, id) is none } by {
     if repeats(state, question.before, question.after, times) {
       counts_repeat(state, id, question.before, question.after, times)
+
+      // The whole traffic repeats too.
       counts_repeat(state, none, question.before, question.after, times)
     } else {
       counts_repeat(state, id, question.after, question.before, times)
