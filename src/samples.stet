@@ -1,5 +1,7 @@
 // Reads one template's lines in one period, for their values. Common values can't serve for this,
 // since they aren't exact and aren't kept by time.
+import time { DayNumber }
+import ./dates
 import ./lines { Position }
 import ./packing
 import ./pattern { Pattern }
@@ -52,6 +54,9 @@ pub fn read(state: State, id: TemplateId, period: Period) -> Sample {
 pub fn Sample.values_in(self, blank: Size) -> List<Str> {
   @order.map(((_, place)) => @columns[blank].value(place))
 }
+
+// Each line's day, in the same order.
+pub fn Sample.days(self) -> List<DayNumber> { @order.map((((at, _), _)) => dates.day_of(at)) }
 
 // The line that one of those values came from.
 pub fn Sample.line_id(self, index: Size) -> LineId {

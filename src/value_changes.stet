@@ -1,5 +1,7 @@
 // Decides which values changed in one blank of one template. It's given that template's lines and
 // no others, so other traffic can't sway it.
+import time { DayNumber }
+import ./dates
 import ./inputs { MinCount }
 import ./verdicts { Factor, Share, Verdict }
 
@@ -11,12 +13,14 @@ pub data Thresholds { factor: Factor, min_count: MinCount, min_percent: Percent 
 // vanished.
 pub data Change { value: Text, verdict: Verdict, before: Share, after: Share, first: Size }
 
-// `before` and `after` have the blank's value in each of the template's lines in that period.
-pub fn find(before: [Str], after: [Str], thresholds: Thresholds) -> List<Change> {
+// The blank's value in each of the template's lines in one period, and each line's day.
+pub data Blank { values: [Str], days: [DayNumber] } where values.size == days.size
+
+pub fn find(before: Blank, after: Blank, thresholds: Thresholds) -> List<Change> {
   // Every change is true, none is missed, and none comes twice.
   claim every change in result { is_true(change, before, after, thresholds) }
   claim every value: Str {
-    verdict_for(value, before, after, thresholds) is none
+    not is_listed(value, before, after, thresholds)
       or any change in result { change.value == value }
   }
 
@@ -24,20 +28,22 @@ pub fn find(before: [Str], after: [Str], thresholds: Thresholds) -> List<Change>
 
   // More or less of the same flags nothing.
   claim every times: Int {
-    if times >= 1 and (repeats(before, after, times) or repeats(after, before, times)) {
+    if times >= 1
+        and (repeats(before.values, after.values, times)
+          or repeats(after.values, before.values, times)) {
       result.is_empty()
     }
   } by {
     if result.first() is some(change) {
-      repeats_keep_shares(change.value, before, after, times)
+      repeats_keep_shares(change.value, before.values, after.values, times)
 
       // Either period may be the busier one.
-      repeats_keep_shares(change.value, after, before, times)
+      repeats_keep_shares(change.value, after.values, before.values, times)
     }
   }
 
   var changes = List<Change>()
-  counts = count_each(before, after)
+  counts = count_each(before.values, after.values)
   for value, (was, now) in counts {
     // No value comes twice, since each is a key of `counts`.
     invariant changes.all_distinct(change => change.value)
@@ -45,19 +51,45 @@ pub fn find(before: [Str], after: [Str], thresholds: Thresholds) -> List<Change>
       is_true(change, before, after, thresholds) and not _rest.has(change.value)
     }
 
-    earlier = Share { count: was, total: before.size }
-    later = Share { count: now, total: after.size }
-    verdict = verdicts.judge(earlier, later, thresholds.factor) else continue
-    if not thresholds.are_met_by(verdict.evidence(earlier, later)) { continue }
-    first = verdict.evidence(before, after).find(value) else panic("the value was counted")
+    earlier = Share { count: was, total: before.values.size }
+    later = Share { count: now, total: after.values.size }
+    verdict = thresholds.judge(earlier, later) else continue
+
+    // A date has to stand out without the lines whose own date it is, too. They can only take a row
+    // away, since a date that they still have hasn't vanished, and one that they had isn't new.
+    without_own = thresholds.judge(
+      Share { ..earlier, count: was - before.count_own_date(value) },
+      Share { ..later, count: now - after.count_own_date(value) },
+    )
+
+    if without_own is none or (without_own == :vanished and now > 0) { continue }
+    first = verdict.evidence(before, after).values.find(value) else panic("the value was counted")
     changes.push(Change { value, verdict, before: earlier, after: later, first })
   }
 
   changes
 }
 
+fn Thresholds.judge(self, before: Share, after: Share) -> Verdict? {
+  verdict = try verdicts.judge(before, after, @factor)
+  if @are_met_by(verdict.evidence(before, after)) { verdict } else { none }
+}
+
 fn Thresholds.are_met_by(self, share: Share) -> Bool {
   share.count >= @min_count and 100 * share.count >= @min_percent * share.total
+}
+
+// How many lines have `value` as their own date.
+fn Blank.count_own_date(self, value: Str) -> Int {
+  claim result == lines_dated(value, self)
+
+  named = dates.day_named(value) else return 0
+  var count = 0
+  for i, day in @days {
+    if day == named and @values[i] == value { count += 1 }
+  }
+
+  count
 }
 
 fn count_each(before: [Str], after: [Str]) -> Map<Str, (Int, Int)> {
@@ -87,9 +119,28 @@ fn count_each(before: [Str], after: [Str]) -> Map<Str, (Int, Int)> {
 
 spec fn lines_with(value: Str, values: [Str]) -> Int { values.count(each => each == value) }
 
-// The list that a value belongs in.
-spec fn verdict_for(value: Str, before: [Str], after: [Str], thresholds: Thresholds) -> Verdict? {
-  (was, now) = (lines_with(value, before), lines_with(value, after))
+spec fn lines_dated(value: Str, blank: Blank) -> Int {
+  range_list(0, blank.values.size)
+    .count(i => blank.values[i] == value and dates.day_named(value) == blank.days[i])
+}
+
+// Whether a value meets the rules both with and without the lines whose own date it is.
+spec fn is_listed(value: Str, before: Blank, after: Blank, thresholds: Thresholds) -> Bool {
+  (was, now) = (lines_with(value, before.values), lines_with(value, after.values))
+  (was_other, now_other) = (was - lines_dated(value, before), now - lines_dated(value, after))
+  verdict_for(was, now, before.values, after.values, thresholds) is not none
+    and verdict_for(was_other, now_other, before.values, after.values, thresholds) is not none
+    and (now == 0 or now_other > 0)
+}
+
+// The list that a value belongs in, if `was` and `now` of these lines have it.
+spec fn verdict_for(
+  was: Int,
+  now: Int,
+  before: [Str],
+  after: [Str],
+  thresholds: Thresholds,
+) -> Verdict? {
   if now == 0 {
     return if is_enough(was, before.size, thresholds) { :vanished } else { none }
   }
@@ -103,13 +154,15 @@ spec fn is_enough(count: Int, total: Int, thresholds: Thresholds) -> Bool {
   count >= thresholds.min_count and 100 * count >= thresholds.min_percent * total
 }
 
-spec fn is_true(change: Change, before: [Str], after: [Str], thresholds: Thresholds) -> Bool {
-  verdict_for(change.value, before, after, thresholds) == change.verdict
-    and change.before.count == lines_with(change.value, before)
-    and change.before.total == before.size
-    and change.after.count == lines_with(change.value, after)
-    and change.after.total == after.size
-    and is_first(change, if change.verdict is :vanished { before } else { after })
+spec fn is_true(change: Change, before: Blank, after: Blank, thresholds: Thresholds) -> Bool {
+  (was, now) = (lines_with(change.value, before.values), lines_with(change.value, after.values))
+  is_listed(change.value, before, after, thresholds)
+    and verdict_for(was, now, before.values, after.values, thresholds) == change.verdict
+    and change.before.count == was
+    and change.before.total == before.values.size
+    and change.after.count == now
+    and change.after.total == after.values.size
+    and is_first(change, if change.verdict is :vanished { before.values } else { after.values })
 }
 
 spec fn is_first(change: Change, values: [Str]) -> Bool {

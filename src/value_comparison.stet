@@ -13,7 +13,7 @@ import ./ranking { Shift }
 import ./samples
 import ./shortlists { Found, Shortlist }
 import ./state { database, LineId, State, TemplateId }
-import ./value_changes { Percent, Thresholds }
+import ./value_changes { Blank, Percent, Thresholds }
 import ./verdicts { Count, Factor, Verdict }
 
 pub fn add_routes(edit router: http.Router<Text>) {
@@ -96,10 +96,11 @@ fn each_change(state: State, question: Question, id: TemplateId, visit: fn(Verdi
   if blank_count == 0 { return }
   before = samples.read(state, id, question.before)
   after = samples.read(state, id, question.after)
+  (days_before, days_after) = (before.days(), after.days())
   for blank in 0..blank_count {
     for change in value_changes.find(
-      before.values_in(blank),
-      after.values_in(blank),
+      Blank { values: before.values_in(blank), days: days_before },
+      Blank { values: after.values_in(blank), days: days_after },
       question.thresholds,
     ) {
       visit(change.verdict, Found {

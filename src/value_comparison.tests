@@ -182,3 +182,124 @@ test "an empty store lists nothing, and a bad query gets 400 before an unknown t
     expect compare_values_at_noon("&template=first").status() == 400
   })
 }
+
+const yesterday = "2027-01-06T12:30:00Z"
+const today = "2027-01-07T12:30:00Z"
+const yesterdays_hour = ("2027-01-06T12:00:00Z", "2027-01-06T13:00:00Z")
+const todays_hour = ("2027-01-07T12:00:00Z", "2027-01-07T13:00:00Z")
+
+fn found_between(before: (Str, Str), after: (Str, Str), options: Str = "") -> List<Text> {
+  both = "before_from={before.0}&before_to={before.1}&after_from={after.0}&after_to={after.1}"
+  rows(engineer().get("/compare/values?{both}{options}"))
+}
+
+fn found_today(options: Str = "") -> List<Text> {
+  found_between(yesterdays_hour, todays_hour, options)
+}
+
+fn ship_both_days(before: [(Str, Int)], after: [(Str, Int)]) {
+  _ = ship(traffic(before), at: yesterday)
+  _ = ship(traffic(after), at: today)
+}
+
+test "a line's own date isn't in a total, and uses up none of the limit" {
+  with_server(() => {
+    ship_both_days(
+      [("2027-01-06 12:30:00 db pool main is ready", 40)],
+      [
+        ("2027-01-07 12:30:00 db pool main is ready", 20),
+        ("2027-01-07 12:30:00 db pool main is exhausted", 20),
+      ],
+    )
+
+    real: List<Text> = ["1.2 exhausted appeared, 0/40 to 20/40, line 61"]
+    expect found_today() == real and found_today("&limit=1") == real
+    kill()
+    start([])
+    expect found_today() == real
+  })
+}
+
+test "a line's own date with slashes gives no row, but is still one of its values" {
+  with_server(() => {
+    ship_both_days([("2027/01/06 cache is warm", 30)], [("2027/01/07 cache is warm", 30)])
+    for options in ["", "&min_count=1"] {
+      expect found_today(options).is_empty()
+      expect found_between(todays_hour, yesterdays_hour, options).is_empty()
+    }
+
+    expect engineer().get("/templates/1/values").json_at("blanks.0.common")
+      == `[{"value":"2027/01/06","count":30},{"value":"2027/01/07","count":30}]`
+    expect engineer().get("/lines/1").json_at("values") == `["2027/01/06"]`
+  })
+}
+
+test "another date is a value like any other" {
+  with_server(() => {
+    ship_both_days(
+      [("2027-01-06 cert expires on 2027-03-01", 30)],
+      [("2027-01-07 cert expires on 2027-06-01", 30)],
+    )
+
+    expect found_today() == [
+      "1.1 2027-06-01 appeared, 0/30 to 30/30, line 31",
+      "1.1 2027-03-01 vanished, 30/30 to 0/30, line 1",
+    ]
+  })
+}
+
+test "lines that have their own date still count in their template's total" {
+  with_server(() => {
+    ship_both_days(
+      [("job due 2027-01-06", 90), ("job due 0", 10)],
+      [("job due 2027-01-07", 60), ("job due 0", 40)],
+    )
+
+    expect found_today() == ["1.0 0 surged, 10/100 to 40/100, line 161"]
+  })
+}
+
+fn found_at_midnight(options: Str = "") -> List<Text> {
+  eleven = "2027-01-06T23:00:00Z"
+  found_between(("2027-01-06T22:00:00Z", eleven), (eleven, "2027-01-07T01:00:00Z"), options)
+}
+
+test "each line has its own date, in a period that crosses midnight" {
+  with_server(() => {
+    _ = ship(traffic([("backup of 2027-01-06 done", 30)]), at: "2027-01-06T22:00:00Z")
+    _ = ship(traffic([("backup of 2027-01-06 done", 10)]), at: "2027-01-06T23:59:59Z")
+    _ = ship(traffic([("backup of 2027-01-07 done", 20)]), at: "2027-01-07T00:00:00Z")
+    expect found_at_midnight().is_empty() and found_at_midnight("&min_count=1").is_empty()
+
+    // One line from a clock that runs fast isn't enough to make today's date new.
+    _ = ship(["backup of 2027-01-07 done"], at: "2027-01-06T23:59:59Z")
+    expect found_at_midnight().is_empty()
+    expect found_at_midnight("&min_count=1") == ["1.0 2027-01-07 appeared, 0/30 to 21/31, line 61"]
+  })
+}
+
+test "a line's own date is the one in UTC, whatever offset it was shipped with" {
+  with_server(() => {
+    _ = ship(traffic([("backup of 2027-01-06 done", 30)]), at: yesterday)
+    _ = ship(traffic([("backup of 2027-01-08 done", 30)]), at: "2027-01-08T01:30:00+13:00")
+    expect found_today() == ["1.0 2027-01-08 appeared, 0/30 to 30/30, line 31"]
+  })
+}
+
+test "a date that's part of a longer word is a value like any other" {
+  with_server(() => {
+    ship_both_days([("opened app-2027-01-06.log", 30)], [("opened app-2027-01-07.log", 30)])
+    expect found_today() == [
+      "1.0 app-2027-01-07.log appeared, 0/30 to 30/30, line 31",
+      "1.0 app-2027-01-06.log vanished, 30/30 to 0/30, line 1",
+    ]
+  })
+}
+
+test "the same lines twice as often flag nothing, though they have one of the two days' dates" {
+  with_server(() => {
+    (stale, due) = ("backup of 2027-01-06 done", "job due 2027-01-07")
+    ship_both_days([(stale, 30), (due, 30)], [(stale, 60), (due, 60)])
+    expect found_today("&min_count=1&factor=1.01").is_empty()
+  })
+}
