@@ -5,7 +5,7 @@ import time
 import server/scenarios { Reply, kill, start }
 import ./model {
   LineView, Message, Minutes, Model, Report, Shipped, TemplateView, ValueQuery, ValueReport,
-  expect_fair, nanos_in_minute, timestamp,
+  date_of, expect_fair, nanos_in_minute, timestamp,
 }
 import ./scenes { engineer, maintainer, shipper, with_server }
 
@@ -49,6 +49,20 @@ fn flood(edit rng: random.Rng) -> List<Message> {
   }
 
   messages
+}
+
+fn random_spelling(edit rng: random.Rng, date: Str) -> Text {
+  date.replace("-", if rng.below(3) == 0 { "/" } else { "-" })
+}
+
+// Lines of one kind, whose dates are those of the days in `minutes`.
+fn dated(edit rng: random.Rng) -> List<Message> {
+  word = pick(edit rng, vocabulary)
+  dates = List.filled_by(3, _ => random_spelling(edit rng, date_of(pick(edit rng, minutes))))
+  List.filled_by(1 + rng.below(40), _ => Message {
+    gaps: ["", " ", ""],
+    words: [word, pick(edit rng, dates)],
+  })
 }
 
 fn random_period(edit rng: random.Rng) -> Minutes {
@@ -122,7 +136,7 @@ fn take_step(edit model: Model, edit rng: random.Rng) {
   id = pick(edit rng, ids)
   length = model.shape(model.now_called[id]).size()
   alike = ids.filter(other => model.shape(model.now_called[other]).size() == length)
-  match rng.below(16) {
+  match rng.below(18) {
     0 | 1 => pin(edit model, id)
     2 => unpin(edit model, id)
     3 => unpin(edit model, rng.choice(model.pinned.keys()) else id)
@@ -133,6 +147,7 @@ fn take_step(edit model: Model, edit rng: random.Rng) {
       kill()
       start([])
     }
+    13 | 14 => ship(edit model, edit rng, dated(edit rng))
     else => ship(edit model, edit rng, random_messages(edit rng))
   }
 }
@@ -271,25 +286,47 @@ test "doubling everything flags nothing, whatever happens in between" (seed: u64
   })
 }
 
-// The other traffic has another length, so that no merge can mix it in.
+// The other traffic has another length, so that no merge can mix it in. The periods are on two of
+// the days that `dated` names, and have none of `minutes`.
 test "a multiple of a template's lines flags none of its values, whatever other traffic does" (
   seed: u64,
 ) {
   set_time_limit(5m)
   with_server(() => {
     var rng = random.new(seed), model = Model {}
-    messages = flood(edit rng) + random_messages(edit rng) + random_messages(edit rng)
+    messages =
+      flood(edit rng) + dated(edit rng) + random_messages(edit rng) + random_messages(edit rng)
     usual = messages.filter(message => message.words.size == 2)
-    for minute in [5_000, 6_000] {
+    for minute in [100, 2_000] {
       for _ in 0..=rng.below(3) { ship(edit model, edit rng, usual, at: [minute]) }
       others = random_messages(edit rng).filter(message => message.words.size != 2)
       if not others.is_empty() { ship(edit model, edit rng, others, at: [minute]) }
       for _ in 0..4 { take_step(edit model, edit rng) }
     }
 
-    (before, after) = (Minutes { from: 5_000, to: 6_000 }, Minutes { from: 6_000, to: 7_000 })
+    (before, after) = (Minutes { from: 100, to: 1_100 }, Minutes { from: 2_000, to: 2_800 })
     for id in model.current_ids().filter(id => model.shape(id).size() == 2) {
       report = compare_values(before, after, "factor=1.01&min_count=1&template={id}")
+      expect report.appeared.total + report.vanished.total + report.surged.total == 0
+    }
+  })
+}
+
+test "a blank that only holds its own line's date gives no row, whichever periods are compared" (
+  seed: u64,
+) {
+  set_time_limit(5m)
+  with_server(() => {
+    var rng = random.new(seed), model = Model {}
+    for minute in minutes {
+      date = random_spelling(edit rng, date_of(minute))
+      message = Message { gaps: ["", " ", ""], words: ["go", date] }
+      ship(edit model, edit rng, List.filled(1 + rng.below(5), message), at: [minute])
+    }
+
+    for _ in 0..10 {
+      report =
+        compare_values(random_period(edit rng), random_period(edit rng), "factor=1.01&min_count=1")
       expect report.appeared.total + report.vanished.total + report.surged.total == 0
     }
   })

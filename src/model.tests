@@ -274,18 +274,13 @@ pub fn Model.value_report(self, before: Minutes, after: Minutes, query: ValueQue
   var rows = List<ValueFinding>()
   for id in @current_ids() {
     if query.template is some(given) and @now_called[given] != id { continue }
-    rows.extend(@every_value(id, before, after))
-  }
-
-  rows.retain(row => {
-    (count, total) = if row.after == 0 {
-      (row.before, row.template_before)
-    } else {
-      (row.after, row.template_after)
+    for (row, without_own_dates) in @every_value(id, before, after) {
+      is_only_gone_without = without_own_dates.after == 0 and row.after > 0
+      if row.meets(query) and without_own_dates.meets(query) and not is_only_gone_without {
+        rows.push(row)
+      }
     }
-
-    count >= query.min_count and count * 100 >= total * query.min_percent
-  })
+  }
 
   // The second sort is stable, so it leaves ties in the order of the first.
   rows.sort_by(row => (row.template, row.blank, row.value[..]))
@@ -293,35 +288,65 @@ pub fn Model.value_report(self, before: Minutes, after: Minutes, query: ValueQue
   ValueReport {
     appeared: value_findings(rows, query.limit, row => row.before == 0),
     vanished: value_findings(rows, query.limit, row => row.after == 0),
-    surged: value_findings(rows, query.limit, row => {
-      row.before > 0 and row.share_after() * 100 >= row.share_before() * query.percent
-    }),
+    surged: value_findings(rows, query.limit, row => row.before > 0 and row.after > 0),
   }
 }
 
+fn ValueFinding.meets(self, query: ValueQuery) -> Bool {
+  (count, total) = if @after == 0 { (@before, @template_before) } else { (@after, @template_after) }
+  count >= query.min_count
+    and count * 100 >= total * query.min_percent
+    and (@after == 0 or @share_after() * 100 >= @share_before() * query.percent)
+}
+
+pub fn date_of(minute: Int) -> Text { copy timestamp(minute).text().first_bytes(10) }
+
+fn Shipped.is_dated(self, word: Str) -> Bool {
+  word == date_of(@minute) or word == date_of(@minute).replace("-", "/")
+}
+
 // A row for each value that a current template has in either period, if it has lines in both.
-fn Model.every_value(self, id: Int, before: Minutes, after: Minutes) -> List<ValueFinding> {
+// Beside it is the row as it would be without the lines whose own date that value is.
+fn Model.every_value(
+  self,
+  id: Int,
+  before: Minutes,
+  after: Minutes,
+) -> List<(ValueFinding, ValueFinding)> {
   earlier = @lines_of(id).filter(line => before.from <= line.minute < before.to)
   later = @lines_of(id).filter(line => after.from <= line.minute < after.to)
-  var rows = List<ValueFinding>()
+  var rows = List<(ValueFinding, ValueFinding)>()
   if earlier.is_empty() or later.is_empty() { return rows }
   text = @text(id)
   for blank, place in @blanks(id) {
     // An example comes from the after period if it can.
     for line in later + earlier {
       value = line.message.words[place]
-      if rows.any(row => row.blank == blank and row.value == value) { continue }
-      rows.push(ValueFinding {
+      if rows.any(((row, _)) => row.blank == blank and row.value == value) { continue }
+      was = earlier.filter(other => other.message.words[place] == value)
+      now = later.filter(other => other.message.words[place] == value)
+      row = ValueFinding {
         template: id,
         text,
         blank,
         value,
-        before: earlier.count(other => other.message.words[place] == value),
-        after: later.count(other => other.message.words[place] == value),
+        before: was.size,
+        after: now.size,
         template_before: earlier.size,
         template_after: later.size,
         example: line.id,
-      })
+      }
+
+      rows.push(
+        (
+          row,
+          ValueFinding {
+            ..row,
+            before: was.count(other => not other.is_dated(value)),
+            after: now.count(other => not other.is_dated(value)),
+          },
+        )
+      )
     }
   }
 
