@@ -26,6 +26,17 @@ pub fn find(before: Blank, after: Blank, thresholds: Thresholds) -> List<Change>
 
   claim result.all_distinct(change => change.value)
 
+  // Today's date isn't new, and yesterday's hasn't vanished.
+  claim if has_only_own_dates(before) and has_only_own_dates(after) { result.is_empty() }
+
+  // A value that isn't a date only has to meet the thresholds.
+  claim every value: Str {
+    (was, now) = (lines_with(value, before.values), lines_with(value, after.values))
+    dates.day_named(value) is not none
+      or verdict_for(was, now, before.values, after.values, thresholds) is none
+      or any change in result { change.value == value }
+  }
+
   // More or less of the same flags nothing.
   claim every times: Int {
     if times >= 1
@@ -49,6 +60,12 @@ pub fn find(before: Blank, after: Blank, thresholds: Thresholds) -> List<Change>
     invariant changes.all_distinct(change => change.value)
     invariant every change in changes {
       is_true(change, before, after, thresholds) and not _rest.has(change.value)
+    }
+
+    invariant every done: Str {
+      _rest.has(done)
+        or not is_listed(done, before, after, thresholds)
+        or any change in changes { change.value == done }
     }
 
     earlier = Share { count: was, total: before.values.size }
@@ -122,6 +139,10 @@ spec fn lines_with(value: Str, values: [Str]) -> Int { values.count(each => each
 spec fn lines_dated(value: Str, blank: Blank) -> Int {
   range_list(0, blank.values.size)
     .count(i => blank.values[i] == value and dates.day_named(value) == blank.days[i])
+}
+
+spec fn has_only_own_dates(blank: Blank) -> Bool {
+  every i, value in blank.values { dates.day_named(value) == blank.days[i] }
 }
 
 // Whether a value meets the rules both with and without the lines whose own date it is.
