@@ -61,6 +61,15 @@ curl -G 127.0.0.1:8080/compare/values -H 'Authorization: Bearer [REDACTED]
 `before` and `after` count the lines with that value, out of the template's `template_before` and
 `template_after`. `blank` is the place in a line's `values`, from 0, and `example` is a line's ID.
 
+`/compare/values` ignores a word that's only its own line's date, in any blank. That's the date of the
+line's `at` in UTC, written as `2027-01-07` or `2027/01/07`, as a whole word. It isn't in a list's `total`
+and uses up none of `limit`, but its line still counts in `template_before` and `template_after`.
+- Any other date is a value like any other. So is one that's written in another way, or is part of a
+  longer word, such as `app-2027-01-07.log`. So a log that's written in local time, or with dates such as
+  `Jan 7`, can still have its dates listed.
+- If a date is its own line's on only some lines, the others have to earn it a row, and that row counts
+  every line that has it. So `job due 2027-01-07` hasn't vanished just because that day has come.
+
 ## Routes
 | Route | Who | What it does |
 |-|-|-|
@@ -130,6 +139,8 @@ Back up `DATA` before an upgrade. This release opens an earlier one's data, but 
   in the other, none is found. A saved line gives its own word for each blank of any wider pattern, and two
   moves in share are compared exactly. Gathering those values from the store, and putting what's found
   into the report's lists, are only tested.
+- *Own dates.* Nothing is found in a blank that only holds its own lines' dates, and a value that isn't a
+  date is never left out as one. Which words are dates, and which day a line is on, are only tested.
 - *Merges.* The survivor gets the source's total, its count in every period, its ID and every ID that
   it had gathered. No other template's count or ID moves. A merge of two current templates is refused just
   when they differ in length or it would change or remove a pinned one, and then changes nothing.
