@@ -125,39 +125,42 @@ Back up `DATA` before an upgrade. This release opens an earlier one's data, but 
 - *Templates.* A line goes to the template whose pattern was the first ever to cover it, or to what
   that was merged into. So the same line always goes to the same template.
 - *Alarm words.* A line only widens a template that has the same alarm words in the same places, and the
-  wider pattern still has just those. Finding the alarm words in a line is only tested.
+  wider pattern still has just those. Finding the alarm words in a line, and keeping them out of the
+  blanks that a template already has, are only tested.
 - *Counts.* Each saved minute, hour and day, and each template's total, is the number of saved lines
   that belong in it.
-- *`/compare`.* Both totals are the number of lines whose timestamps are in the period. Each list is of
-  just the templates that appeared, vanished or surged and have `min_count` lines, with their true counts
-  and a true `total`. It's in order of the move in share and then of ID, and is cut only at `limit`. A
-  share that held steady or fell is never a surge.
+- *`/compare`.* `lines_before` and `lines_after` are the number of lines whose timestamps are in each
+  period. Each list is of just the templates that appeared, vanished or surged and have `min_count` lines,
+  with their true counts and a true `total`. It's in order of the move in share and then of ID, and is cut
+  only at `limit`. A share that held steady or fell is never a surge.
 - *Doubling.* If every line is in one period twice as often as in the other, or any other whole number
   of times, `/compare` flags nothing, whatever was learned, pinned or merged meanwhile.
-- *Changed values.* Given a blank's values in each period, just those that meet the rules are found, each
-  once and with its true counts. If every value is in one period some whole number of times as often as
-  in the other, none is found. A saved line gives its own word for each blank of any wider pattern, and two
-  moves in share are compared exactly. Gathering those values from the store, and putting what's found
-  into the report's lists, are only tested.
-- *Own dates.* Nothing is found in a blank that only holds its own lines' dates, and a value that isn't a
-  date is never left out as one. Which words are dates, and which day a line is on, are only tested.
-- *Merges.* The survivor gets the source's total, its count in every period, its ID and every ID that
-  it had gathered. No other template's count or ID moves. A merge of two current templates is refused just
-  when they differ in length or it would change or remove a pinned one, and then changes nothing.
-- *Stale IDs.* Without `and_covered`, a merge removes no template but the one whose own ID is in its
-  path. With or without it, a merge from an old ID into another template than its survivor is refused,
-  and changes nothing. One whose IDs already stand for one template isn't refused. Which error a
-  refusal gets is only tested.
-- *IDs.* Every template ID that was given out leads to a template, and no route parts two IDs that
-  stood for one.
-- *Pins.* No route changes the pattern of a pinned template, or merges it away.
+- *`/compare/values`.* These are proved of the step that judges one blank. Gathering the blank's values
+  from the store, and putting what's found into the report's lists, are only tested.
+  - Just the values that meet the rules are found, each once and with its true counts.
+  - If every value is in one period twice as often as in the other, or any other whole number of times,
+    none is found.
+  - Nothing is found in a blank that only holds its own lines' dates, and a value that isn't a date is
+    never left out as one. Which words are dates, and which day a line is on, are only tested.
+- *Merges.* When one template is merged into another, the survivor gets its total, its count in every
+  period, its ID and its old IDs. No third template's count or ID moves. The merge is refused just when
+  the two differ in length, or it would widen or remove a pinned one, and then nothing changes.
+  `and_covered` makes more such merges. That the route makes every merge that you ask for, and reports
+  a refusal with the right error, is only tested.
+- *Old IDs in a merge.* Without `and_covered`, a merge removes no template but the one whose own ID is in
+  its path. A merge from an old ID is always refused, and changes nothing, unless both IDs already stand
+  for one template. Then it's never refused.
+- *IDs.* Every template ID that was given out leads to a template. Once two IDs stand for one template,
+  they always will.
+- *Pins.* While a template is pinned, no route changes its pattern or merges it away. Putting a pin on
+  and taking it off are only tested.
 
 **Where the proofs stop**
 - They start from a request that has been read, and end at a reply that has yet to be written as JSON.
   The handlers' few lines in between are only tested, such as which period is "before". For lines, the
   proof is of `ship_and_read`, which makes the same calls as the two handlers.
-- They're about calls that return. That a good request doesn't get a 500 is only tested. A huge batch
-  or merge can also be refused for its size, and then changes nothing (see Limits).
+- They're about calls that return. That a good request doesn't get a 500 is only tested. A batch or a
+  merge can also be refused for its size or its CPU time, and then changes nothing (see Limits).
 - Most start from a valid store (src/validity.stet and src/homes.stet). A new one is valid and every
   route keeps it so, but nothing checks the rows that another release saved.
 - They take the toolchain's word for what its store does.
