@@ -1,10 +1,7 @@
 # Notes
 
 ## Open questions
-- Should a date that's its own line's date on only some lines be counted without those lines? Say that
-  `backup of 2027-01-06 done` comes 30 times on the 6th and 30 times on the 7th. If the words of the 6th
-  weren't counted, it would have "appeared, from 0 of 30", which breaks rules 9 and 10. So they're still
-  counted, and that gives no row. See "A line's own date" below.
+None.
 
 ## Rules that must always hold
 1. Every line that I shipped comes back exactly as I sent it, however its template has changed since.
@@ -58,7 +55,7 @@
 - Each list in a report starts with the share that moved the most. Moves are compared exactly, and equal ones go by template ID, then blank, then the value's byte order.
 - `/compare/values` looks only at templates that have lines in both periods, and at their blanks as they stand now. So a word counts even if it was fixed, or under another template, when its line arrived.
 - A row's `example` is the earliest line with that value in that blank, in the after period (before, if it vanished). Of equal timestamps, it's the lowest ID.
-- A line's own date only leaves rows out. A date is listed if it meets the rules whether or not it's counted on the lines whose own date it is, and never as vanished while a line in the after period has it. Its list, counts and `example` come from all the lines that have it.
+- A line's own date only leaves rows out. A date that's its own line's on only some lines is counted on all of them. It's listed if it meets the rules whether or not it's counted on the lines whose own date it is, and never as vanished while a line in the after period has it. Its list, counts and `example` come from all the lines that have it.
 - A comparison of values gets 503 or 504 once it has run for 30 seconds, and 507 if it runs out of memory. There's no limit on its lines as such.
 - A bad query's 400 comes before an unknown `template`'s 404.
 - Past 100 different values, a blank lists from 1 to 100 that really occurred there. No count is 0, above the true one, or short by more than `undercount`, and a value that's left out occurred at most `undercount` times. `undercount` is at most 1/21 of the template's lines.
