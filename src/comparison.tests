@@ -1,5 +1,5 @@
 import server/scenarios { Reply }
-import ./scenes { compare_at_noon, ship, traffic, with_server }
+import ./scenes { compare_at_noon, engineer, ship, traffic, with_server }
 
 with scenarios
 
@@ -8,6 +8,22 @@ const before_noon = "2027-03-01T11:59:59.999Z"
 fn texts(report: Reply, list: Str) -> List<Text> {
   size = report.int_at("{list}.templates.size")
   List.filled_by(size, i => report.text_at("{list}.templates.{i}.text"))
+}
+
+// Every row of a report whose lists aren't cut.
+fn listed(report: Reply) -> List<Text> {
+  var rows = List<Text>()
+  for list in ["appeared", "vanished", "surged"] {
+    size = report.int_at("{list}.templates.size")
+    expect report.int_at("{list}.total") == size
+    for i in 0..size {
+      row = "{list}.templates.{i}"
+      (before, after) = (report.int_at("{row}.before"), report.int_at("{row}.after"))
+      rows.push("{list} {report.int_at("{row}.template")}: {before} to {after}")
+    }
+  }
+
+  rows
 }
 
 test "a release shows what appeared, vanished and surged" {
@@ -121,5 +137,48 @@ test "a release that turns good news into bad shows it, in the usual log formats
     _ = ship([good], at: before_noon)
     _ = ship([good, bad])
     expect compare_at_noon().int_at("appeared.total") == 1
+  })
+}
+
+test "an alarm word that's quoted, colored or curly appears as a template of its own" {
+  (good, bad) = each(
+    ("Job state changed to 'done'.", "Job state changed to 'failed'."),
+    (
+      "make step ended with \u{1b}[01;36m\u{1b}[Knote: \u{1b}[m\u{1b}[Ksee log",
+      "make step ended with \u{1b}[01;31m\u{1b}[Kerror: \u{1b}[m\u{1b}[Ksee log",
+    ),
+    ("the mail worker can reach the relay", "the mail worker can’t reach the relay"),
+    (`opened the file C:\temp\notes`, `opened the file C:\temp\timeout`),
+  )
+
+  with_server(() => {
+    _ = ship(traffic([(good, 100)]), at: before_noon)
+    _ = ship(traffic([(good, 100), (bad, 5)]))
+    expect listed(compare_at_noon()) == ["appeared 2: 0 to 5"]
+    for id in 201..=205 { expect engineer().get("/lines/{id}").text_at("text") == bad }
+  })
+}
+
+test "a word that only ends like an alarm word isn't one" {
+  with_server(() => {
+    _ = ship(traffic([("saved the word mirror", 100)]), at: before_noon)
+    _ = ship(traffic([("saved the word mirror", 100), ("saved the word terror", 5)]))
+    expect listed(compare_at_noon()).is_empty()
+    expect engineer().get("/templates").int_at("templates.size") == 1
+  })
+}
+
+fn docker_log(date: Str, level: Str) -> List<Text> {
+  List.filled_by(1_000, ms => {
+    log = "{date}T12:30:00.{ms.zero_pad(3)}Z\\t{level}\\tpayment request finished\\n"
+    "\{\"log\":\"{log}\",\"stream\":\"stderr\"}"
+  })
+}
+
+test "a Docker log that turns from INFO to ERROR shows it" {
+  with_server(() => {
+    _ = ship(docker_log("2027-01-06", "INFO").map(line => line[..]), at: before_noon)
+    _ = ship(docker_log("2027-01-07", "ERROR").map(line => line[..]))
+    expect listed(compare_at_noon()) == ["appeared 2: 0 to 1000", "vanished 1: 1000 to 0"]
   })
 }
