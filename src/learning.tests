@@ -78,6 +78,44 @@ test "lines that tell of different trouble never share a template" (seed: u64) {
   }
 }
 
+// Loggers wrap news in layers, such as quotes inside a color inside JSON's escapes. Each layer goes
+// before and after what's within it. The letter that ends an escape isn't a part of the news.
+const layers: List<(Text, Text)> = [
+  ("'", "'"),
+  ("'", "'."),
+  ("b'", "'"),
+  ("'it ", "'!"),
+  ("'", " again'."),
+  (`\t`, `\t`),
+  (`7Z\n`, ""),
+  (`\r`, `\n`),
+  ("\u{1b}[K", ":"),
+  ("\u{1b}[01;31m", "\u{1b}[m"),
+  ("app.", "…"),
+  ("‘", "’"),
+]
+
+test "bad news never shares a template with good news that's wrapped in the same way" (seed: u64) {
+  var rng = random.new(seed)
+  var good = copy (rng.choice(good_news) else panic("there's news"))
+  var bad = copy (rng.choice(bad_news + ["can’t", "CAN’T"]) else panic("there's news"))
+  if rng.below(3) == 0 {
+    next = Char(u8(rng.below(128)))
+    (good, bad) = ("'{good}'{next}", "'{bad}'{next}")
+  }
+
+  for _ in 0..rng.below(4) {
+    (before, after) = layers[rng.below(layers.size)]
+    (good, bad) = ("{before}{good}{after}", "{before}{bad}{after}")
+  }
+
+  // This may put the news in a long line's last word, which holds all the rest.
+  start = "the mail relay said ".repeat(if rng.below(4) == 0 { 32 } else { 1 })
+  var state = State {}
+  ids = learn_all(edit state, ["{start}{good}", "{start}fine", "{start}{bad}", "{start}{good}"])
+  expect ids.count(id => id == ids[2]) == 1
+}
+
 // Or else each new value would be reported as a new kind of message.
 test "a value beside an alarm word can still vary" {
   var state = State {}
