@@ -1,7 +1,9 @@
 # Notes
 
 ## Open questions
-None.
+- Should a pinned template refuse to take in an older one with blanks (see "wrapped" below)? For now it
+  takes one that it covers, as it always has. Its own pattern doesn't change, but it gets all the older
+  template's lines, even later ones that have a wrapped alarm word in a blank.
 
 ## Rules that must always hold
 1. Every line that I shipped comes back exactly as I sent it, however its template has changed since.
@@ -33,7 +35,7 @@ None.
 - Words are separated by spaces, tabs, CR, LF and ``= , ; ( ) [ ] { } < > | ? & "``. `:` and `'` separate too, except inside a word.
 - A line has at most 128 words. The 128th holds all the rest of the line, even its spacing.
 - Only lines with the same number of words share a template, and only such templates can be merged.
-- The separators between words don't affect matching, and a template shows those of its first line. Other marks are part of a word, so `full.` isn't `full`.
+- The separators between words don't affect matching, except by wrapping an alarm word (below), and a template shows those of its first line. Other marks are part of a word, so `full.` isn't `full`.
 - A word with a digit is a blank from the start, shown as `<#>`. So statuses 200 and 500 share a template, and differ in its common values.
 - Text without spaces, as in Chinese, is one word, so all such lines with a digit share `<#>`.
 - A line stays with the first template that ever covered it, or with what that was merged into.
@@ -41,6 +43,9 @@ None.
 - An alarm word, such as "error" or "failed", never goes in a blank unless a maintainer's merge put one there. src/alarms.stet lists them.
 - One that's part of a longer word, as in `ERROR:root:mail`, `status:failed` or a colored `ERROR`, keeps lines apart too. The rest of that word may vary, and its blank is then shown as `<*:error>` or `<#:error>`. A part ends at anything but an ASCII letter, a digit or `'`, so `TimeoutError` has none.
 - Templates from releases before that rule keep their lines, so their blanks still take a word such as `status:failed`. They no longer widen.
+- A wrapped alarm word, which is one in single quotes or after an escape, counts as such a part. README.md lists the forms. In a longer quotation, a `'` that's followed by a letter or a digit is an apostrophe, so `'the error's cause'` has none.
+- `can’t` is the alarm word `can't`, though as a whole word each spelling has its own template, as `Failed` and `failed` do.
+- An older template, from before wrapped words and `can’t` were found, keeps every line that it took then, even through a merge. It still widens, but a blank that it gains takes no such word. If one of its fixed words has one, it no longer widens.
 - Merging templates that differ in such parts makes one that takes any of them, in every blank. No line widens it after that.
 - A maintainer can take a pin off again. Nothing else lifts it.
 - A pinned template still takes the lines that it covers. It can't be merged away, and can only take in a template that it already covers.

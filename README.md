@@ -70,6 +70,18 @@ and uses up none of `limit`, but its line still counts in `template_before` and 
 - If a date is its own line's on only some lines, the others have to earn it a row, and that row counts
   every line that has it. So `job due 2027-01-07` hasn't vanished just because that day has come.
 
+## Alarm words
+A word such as `error` or `failed` keeps a line out of the template for good news, so that it shows up in
+`/compare`. src/alarms.stet lists them, and `can’t` counts as `can't`. In upper or lower case, one is found:
+- by itself, or as a part of a longer word, as in `ERROR:root:mail` or `status:failed`;
+- in single quotes, whatever follows them, as in `'failed'.` or `'connection refused'.`;
+- after the two characters `\t`, `\n` or `\r`, as in Docker's JSON;
+- after a terminal's color, such as `␛[31m`, or its `␛[K`, where `␛` is the escape byte.
+
+Any other form can still hide an error in a blank, such as `TimeoutError`, `errors`, `#011ERROR`, `␛[mERROR`
+or `\u001b[Kerror`. So can a template that an earlier release saved, since it keeps its lines. If it took
+`'failed'.` along with `'done'.` then, it still does.
+
 ## Routes
 | Route | Who | What it does |
 |-|-|-|

@@ -166,8 +166,8 @@ spec fn Report.is_quiet(self) -> Bool {
 }
 
 // Lines are of one kind if they have the same words, but for those with digits, and the same alarm
-// words inside those.
-type Kind = (List<Slot>, List<InnerAlarms>?)
+// words inside those, of which the same are wrapped.
+type Kind = (List<Slot>, List<InnerAlarms>?, List<InnerAlarms>)
 
 // Whether each kind of line is in `many` just `times` as often as in `few`.
 spec fn repeats(state: State, few: Period, many: Period, times: Int) -> Bool {
@@ -183,8 +183,8 @@ spec fn of_kind(state: State, kind: Kind?, period: Period) -> Int {
 }
 
 spec fn kind_for(state: State, line: Line) -> Kind? {
-  narrowest = try homes.kind_of(state, line)
-  (narrowest.slots, narrowest.inner_alarms)
+  reading = try homes.kind_of(state, line)
+  (reading.pattern.slots, reading.pattern.inner_alarms, reading.plain_alarms)
 }
 
 // Whether a list of a report says just what the saved lines do: it's the first few, in order, of

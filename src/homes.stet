@@ -2,18 +2,18 @@
 // whose version was the first to cover it. Versions never change, and new ones come last, so
 // nothing but a merge can give a line another home.
 import ./packing { Packed }
-import ./pattern { Pattern }
+import ./pattern { Pattern, Reading }
 import ./state { Line, LineId, State, TemplateId }
 import ./versions { VersionId }
 
-// `line` is a line's narrowest pattern, and `id` is a template's current id.
-pub spec fn is_home(state: State, line: Pattern, id: TemplateId) -> Bool {
+// `id` is a template's current id.
+pub spec fn is_home(state: State, line: Reading, id: TemplateId) -> Bool {
   any first: VersionId {
     is_first_cover(state, line, first) and owner(state, first) == id
   }
 }
 
-pub spec fn is_first_cover(state: State, line: Pattern, first: VersionId) -> Bool {
+pub spec fn is_first_cover(state: State, line: Reading, first: VersionId) -> Bool {
   versions.covers(state.versions, first, line) and every other: VersionId {
     other >= first or not versions.covers(state.versions, other, line)
   }
@@ -32,15 +32,17 @@ pub spec fn is_numbered(state: State) -> Bool {
 }
 
 // Spacing plays no part, and nor does the value of a number.
-pub proof fn a_line_has_one_home(state: State, line: Pattern, alike: Pattern) {
-  require line.slots == alike.slots, line.inner_alarms == alike.inner_alarms
+pub proof fn a_line_has_one_home(state: State, line: Reading, alike: Reading) {
+  require line.pattern.slots == alike.pattern.slots
+  require line.pattern.inner_alarms == alike.pattern.inner_alarms
+  require line.plain_alarms == alike.plain_alarms
   claim every a: TemplateId, b: TemplateId {
     if is_home(state, line, a) and is_home(state, alike, b) { a == b }
   }
 }
 
 pub spec fn keeps_homes(before: State, after: State) -> Bool {
-  every line: Pattern, id: TemplateId {
+  every line: Reading, id: TemplateId {
     if is_home(before, line, id) { is_home(after, line, after.current_id(id)) }
   }
 }
@@ -67,14 +69,14 @@ pub spec fn is_at_home(state: State, line: Line) -> Bool {
     }
 }
 
-// A saved line's narrowest pattern: its words, with a blank for each number.
-pub spec fn kind_of(state: State, line: Line) -> Pattern? {
-  narrowest_of((try state.versions.row(line.version)).pattern, line.packed)
+// How a saved line reads: its words, with a blank for each number.
+pub spec fn kind_of(state: State, line: Line) -> Reading? {
+  reading_of((try state.versions.row(line.version)).pattern, line.packed)
 }
 
 // Only proofs call this. It's ordinary code because all that it calls is.
-fn narrowest_of(saved_under: Pattern, packed: Packed) -> Pattern? {
-  pattern.narrowest(try packing.unpack(saved_under, packed))
+fn reading_of(saved_under: Pattern, packed: Packed) -> Reading? {
+  pattern.read(try packing.unpack(saved_under, packed))
 }
 
 pub spec fn new_lines_are_home(before: State, after: State) -> Bool {

@@ -1,13 +1,13 @@
 // Finds or makes the template for a line.
 import ./homes { is_home }
-import ./pattern { Pattern }
+import ./pattern { Pattern, Reading }
 import ./state { State, Template, TemplateId }
 import ./tally { Tally }
 import ./validity { is_valid }
 import ./versions { VersionId }
 
-// Returns a current template that covers `line`, which is a line's narrowest pattern.
-pub fn learn(edit state: State, line: Pattern) -> TemplateId {
+// Returns a current template that takes the line.
+pub fn learn(edit state: State, line: Reading) -> TemplateId {
   claim state.keeps_pins_of(old state)
   claim if is_valid(old state) { is_valid(state) }
   claim state.keeps_history_of(old state)
@@ -21,9 +21,9 @@ pub fn learn(edit state: State, line: Pattern) -> TemplateId {
   claim if is_valid(old state) {
     every id: VersionId {
       if (old state).versions.row(id) is none and state.versions.row(id) is some(version) {
-        version.pattern.has_alarms_of(line)
+        version.pattern.has_alarms_of(line.pattern)
           and if (old state).templates.row(version.template) is some(was) {
-            was.pattern.has_alarms_of(line)
+            was.pattern.has_alarms_of(line.pattern)
           }
       }
     }
@@ -32,9 +32,9 @@ pub fn learn(edit state: State, line: Pattern) -> TemplateId {
   candidates = versions.candidates(state.versions, line)
   if first_to_cover(state, candidates, line) is some(id) { return state.current_id(id) }
 
-  id = closest_to_widen(state, candidates, line) else return create(edit state, line)
-  wide =
-    state.template(id).pattern.widened(line) else panic("a close template has the line's length")
+  id = closest_to_widen(state, candidates, line.pattern) else return create(edit state, line)
+  wide = state.template(id).pattern.widened(line.pattern)
+    else panic("a close template has the line's length")
   state.widen(id, wide)
   prove if is_valid(old state) { homes.is_first_cover(state, line, state.versions.size()) }
   id
@@ -42,7 +42,7 @@ pub fn learn(edit state: State, line: Pattern) -> TemplateId {
 
 // Templates can come to overlap. A line stays with the one that covered it first, since moving to
 // another would look like a surge. That's why old versions are searched, even of merged templates.
-fn first_to_cover(state: State, candidates: [VersionId], line: Pattern) -> TemplateId? {
+fn first_to_cover(state: State, candidates: [VersionId], line: Reading) -> TemplateId? {
   proved require candidates.is_sorted()
   proved require every id: VersionId {
     if versions.covers(state.versions, id, line) { candidates.has(id) }
@@ -57,7 +57,7 @@ fn first_to_cover(state: State, candidates: [VersionId], line: Pattern) -> Templ
     // The candidates come oldest first, so the one that's found is the first ever to cover it.
     invariant every i in 0..done { not versions.covers(state.versions, candidates[i], line) }
 
-    covering = state.versions.read(id, version => if version.pattern.covers(line) {
+    covering = state.versions.read(id, version => if version.takes(line) {
       some(version.template)
     } else {
       none
@@ -81,11 +81,14 @@ fn closest_to_widen(state: State, candidates: [VersionId], line: Pattern) -> Tem
       version => (version.pattern.free_blanks_with(line), version.template),
     ) else panic("no version is removed")
     (some(blanks), id) = found else continue
-    may_widen = state.templates.read(
-      id,
-      template => template.version == version_id and not template.is_pinned,
-    )
-    if may_widen == true { best = min(best else (blanks, id), (blanks, id)) }
+    if best is some(so_far) and so_far < (blanks, id) { continue }
+    may_widen = state.templates.read(id, template => {
+      template.version == version_id
+        and not template.is_pinned
+        and not template.pattern.has_unknown_alarm()
+    })
+
+    if may_widen == true { best = (blanks, id) }
   }
 
   best?.1
@@ -99,18 +102,18 @@ spec fn is_close(state: State, id: TemplateId, line: Pattern) -> Bool {
   state.templates.row(id) is some(template) and template.pattern.has_alarms_of(line)
 }
 
-spec fn is_new(state: State, line: Pattern) -> Bool {
+spec fn is_new(state: State, line: Reading) -> Bool {
   every id: VersionId { not versions.covers(state.versions, id, line) }
 }
 
-fn create(edit state: State, line: Pattern) -> TemplateId {
+fn create(edit state: State, line: Reading) -> TemplateId {
   claim if is_valid(old state) and is_new(old state, line) { is_home(state, line, result) }
 
   state.last_template_id += 1
   id = state.last_template_id
-  version = state.add_version(id, line)
-  state.templates.insert(id, Template { pattern: line, version })
-  state.tallies.insert(id, List.filled(line.slots.size, Tally {}))
+  version = state.add_version(id, line.pattern)
+  state.templates.insert(id, Template { pattern: line.pattern, version })
+  state.tallies.insert(id, List.filled(line.pattern.slots.size, Tally {}))
 
   id
 }

@@ -35,7 +35,7 @@ pub fn add(edit state: State, batch: [Incoming]) -> List<Receipt> {
   // Its receipt names its home.
   claim if is_valid(old state) {
     every i in 0..batch.size {
-      is_home(state, pattern.narrowest(batch[i].split), result[i].template)
+      is_home(state, pattern.read(batch[i].split), result[i].template)
     }
   }
 
@@ -48,10 +48,10 @@ pub fn add(edit state: State, batch: [Incoming]) -> List<Receipt> {
       and ids.size == done
     invariant if is_valid(old state) {
       is_valid(state)
-        and every i in 0..done { is_home(state, pattern.narrowest(batch[i].split), ids[i]) }
+        and every i in 0..done { is_home(state, pattern.read(batch[i].split), ids[i]) }
     }
 
-    ids.push(learning.learn(edit state, pattern.narrowest(line.split)))
+    ids.push(learning.learn(edit state, pattern.read(line.split)))
   }
 
   groups = positions_of(ids)

@@ -131,7 +131,7 @@ test "a merge takes in the other templates that it covers only if it's asked to"
 test "covered templates are merged a few at a time, oldest first" {
   var state = State {}
   for name in ["ann", "bo", "cy", "di", "ed"] {
-    _ = learning.learn(edit state, pattern.narrowest(words.split("hi {name}")))
+    _ = learning.learn(edit state, pattern.read(words.split("hi {name}")))
   }
 
   merge(edit state, 1, 3)

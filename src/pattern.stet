@@ -26,25 +26,32 @@ pub data Pattern {
   inner_alarms: List<InnerAlarms>? = none,
 } where gaps.size == slots.size + 1
 
-// The narrowest pattern that a line fits.
-pub fn narrowest(line: Split) -> Pattern {
+// All that decides which template a line goes to.
+pub data Reading {
+  pattern: Pattern,  // the narrowest that the line fits
+
+  // Its inner alarms without those that are wrapped, which is how older templates know it.
+  plain_alarms: List<InnerAlarms>,
+}
+
+pub fn read(line: Split) -> Reading {
+  var inner_alarms = List<InnerAlarms>(), plain_alarms = List<InnerAlarms>()
+  for position, word in line.words {
+    invariant inner_alarms.size <= position and plain_alarms.size <= position
+
+    (plain, wrapped) = (alarms.inside(word), alarms.wrapped(line, position))
+    if (plain.is_empty() and wrapped.is_empty()) or alarms.is_alarm(word) { continue }
+    inner_alarms.push((position, alarms.in_either(plain, wrapped)))
+    if not plain.is_empty() { plain_alarms.push((position, plain)) }
+  }
+
   slots = line.words.map(word => narrowest_slot(word))
-  Pattern { slots, gaps: line.gaps, inner_alarms: inner_alarms_of(line.words) }
+  Reading { pattern: Pattern { slots, gaps: line.gaps, inner_alarms }, plain_alarms }
 }
 
 fn narrowest_slot(word: Str) -> Slot {
   if word.bytes.any(byte => byte.is_digit()) { return :number }
   if alarms.is_alarm(word) { :alarm(word) } else { :word(word) }
-}
-
-fn inner_alarms_of(words: [Text]) -> List<InnerAlarms> {
-  var found = List<InnerAlarms>()
-  for position, word in words {
-    inner = alarms.inside(word)
-    if not inner.is_empty() and not alarms.is_alarm(word) { found.push((position, inner)) }
-  }
-
-  found
 }
 
 // Returns none for a blank.
@@ -84,6 +91,36 @@ pub fn Pattern.covers(self, other: Pattern) -> Bool {
   @slots.size == other.slots.size
     and every i in 0..@slots.size { @slots[i].covers(other.slots[i]) }
     and (@inner_alarms is none or @inner_alarms == other.inner_alarms)
+}
+
+// Whether the line fits this pattern, as releases that found no wrapped alarm words judged that.
+pub fn Pattern.covers_plainly(self, line: Reading) -> Bool {
+  slots = line.pattern.slots
+  @slots.size == slots.size
+    and every i in 0..@slots.size { @slots[i].covers_plainly(slots[i]) }
+    and (@inner_alarms is none or @inner_alarms == line.plain_alarms)
+}
+
+fn Slot.covers_plainly(self, other: Slot) -> Bool {
+  @covers(other)
+    or (other is :alarm(word)
+      and alarms.is_curly(word)
+      and (self is :value or @fixed_word() == word))
+}
+
+// Whether a fixed word has an alarm word that this doesn't know of, as an older template's may.
+pub fn Pattern.has_unknown_alarm(self) -> Bool {
+  known = @inner_alarms else return false
+  example = Split { gaps: @gaps, words: @slots.map(slot => "{slot.fixed_word() else "0"}") }
+  for position, slot in @slots {
+    :word(word) = slot else continue
+    if alarms.is_curly(word) { return true }
+    for name in alarms.wrapped(example, position) {
+      if not known.any(((at, names)) => at == position and names.has(name)) { return true }
+    }
+  }
+
+  false
 }
 
 // The narrowest pattern that covers both. There's none if they differ in length.

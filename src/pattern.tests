@@ -1,4 +1,4 @@
-fn of(line: Str) -> Pattern { narrowest(words.split(line)) }
+fn of(line: Str) -> Pattern { read(words.split(line)).pattern }
 
 fn common(a: Str, b: Str) -> Pattern {
   of(a).widened(of(b)) else panic("the lines differ in length")

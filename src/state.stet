@@ -114,7 +114,7 @@ pub fn State.tallies_of(self, id: TemplateId) -> List<Tally> {
 
 pub fn State.add_version(edit self, id: TemplateId, pattern: Pattern) -> VersionId {
   version = @versions.size() + 1
-  @versions.insert(version, Version { template: id, pattern })
+  @versions.insert(version, Version { template: id, pattern, is_older: false })
   version
 }
 
@@ -171,7 +171,9 @@ pub State is saved_state.Stored {
 
     is_versioned = templates.all_changes(before.templates, (id, _, now) => {
       template = now else return true
-      after.versions.get(template.version) == Version { template: id, pattern: template.pattern }
+      after.versions.get(template.version) is some(version)
+        and version.template == id
+        and version.pattern == template.pattern
     })
 
     tx.guard_rule("a template's pattern is saved under its version", is_versioned)

@@ -1,12 +1,24 @@
 // Every pattern that any template has ever had, and a quick way to find those that are like a line.
 import server/store
-import ./pattern { Pattern }
+import ./pattern { Pattern, Reading }
 import ./state { TemplateId }
 
 // Versions are numbered from 1 across all templates, so a lower one is older.
 pub type VersionId = Int
 
-pub data Version { template: TemplateId, pattern: Pattern }
+pub data Version {
+  template: TemplateId,
+  pattern: Pattern,
+
+  // It was saved by a release that found no wrapped alarm words, so its lines may have any.
+  is_older: Bool = true,
+}
+
+pub fn Version.takes(self, line: Reading) -> Bool {
+  claim if result { has_room_for(@pattern, line.pattern) }
+
+  if @is_older { @pattern.covers_plainly(line) } else { @pattern.covers(line.pattern) }
+}
 
 pub type Versions = store.Table<VersionId, Version, store.InMemory, VersionIndexes>
 
@@ -58,7 +70,7 @@ fn word_keys(pattern: Pattern) -> List<WordKey> {
 
   // A pattern that covers this one lacks its words only where it has a free blank.
   claim every wider: Pattern {
-    if wider.covers(pattern) and not wider.slots.has(:anything) {
+    if has_room_for(wider, pattern) and not wider.slots.has(:anything) {
       result.count(key => has_word(wider, key)) == wider.slots.count(slot => not slot.is_blank())
         and result.count(key => not has_word(wider, key))
           <= wider.slots.count(slot => slot is :value)
@@ -72,7 +84,7 @@ fn word_keys(pattern: Pattern) -> List<WordKey> {
     }
 
     invariant every wider: Pattern {
-      if wider.covers(pattern) and not wider.slots.has(:anything) {
+      if has_room_for(wider, pattern) and not wider.slots.has(:anything) {
         keys.count(key => has_word(wider, key))
             == wider.slots[..position].count(each => not each.is_blank())
           and keys.count(key => not has_word(wider, key))
@@ -93,14 +105,14 @@ fn word_keys(pattern: Pattern) -> List<WordKey> {
 // A specific pattern has two fixed words for each free blank, so it can differ from the line in at
 // most a third of the line's fixed words. It then has one of any selection that's larger than that,
 // and the rarest words are the cheapest to look up.
-pub fn candidates(versions: Versions, line: Pattern) -> List<VersionId> {
+pub fn candidates(versions: Versions, line: Reading) -> List<VersionId> {
   claim result.is_sorted()
   claim every id: VersionId {
     if covers(versions, id, line) { result.has(id) }
   }
 
-  length = line.slots.size
-  var keys = word_keys(line).map(key => (versions.count_by(it => it.word, key), key))
+  length = line.pattern.slots.size
+  var keys = word_keys(line.pattern).map(key => (versions.count_by(it => it.word, key), key))
   keys.sort_by_int(((count, _)) => count)
   rarest = keys.first_items(keys.size / 3 + 1)
   if rarest.sum(((count, _)) => count) >= versions.count_by(it => it.length, length) {
@@ -108,7 +120,7 @@ pub fn candidates(versions: Versions, line: Pattern) -> List<VersionId> {
   }
 
   prove every wider: Pattern {
-    if wider.covers(line) and not is_loose(wider) {
+    if has_room_for(wider, line.pattern) and not is_loose(wider) {
       any (_, key) in rarest { has_word(wider, key) }
     }
   } by {
@@ -124,7 +136,7 @@ pub fn candidates(versions: Versions, line: Pattern) -> List<VersionId> {
   var ids = versions.all_with_key(it => it.loose, length).keys()
   for done, (count, key) in rarest {
     invariant every id: VersionId {
-      if versions.row(id) is some(version) and version.pattern.covers(line) {
+      if versions.row(id) is some(version) and version.takes(line) {
         if is_loose(version.pattern)
             or any (_, each) in rarest[..done] { has_word(version.pattern, each) } {
           ids.has(id)
@@ -140,8 +152,16 @@ pub fn candidates(versions: Versions, line: Pattern) -> List<VersionId> {
   ids
 }
 
-pub spec fn covers(versions: Versions, id: VersionId, line: Pattern) -> Bool {
-  versions.row(id) is some(version) and version.pattern.covers(line)
+pub spec fn covers(versions: Versions, id: VersionId, line: Reading) -> Bool {
+  versions.row(id) is some(version) and version.takes(line)
+}
+
+// Whether the two have the same words and numbers, wherever `wider` has no free blank.
+spec fn has_room_for(wider: Pattern, pattern: Pattern) -> Bool {
+  wider.slots.size == pattern.slots.size and every i in 0..wider.slots.size {
+    wider.slots[i] is :value | :anything
+      or wider.slots[i].fixed_word() == pattern.slots[i].fixed_word()
+  }
 }
 
 spec fn has_word(pattern: Pattern, key: WordKey) -> Bool {
