@@ -1,5 +1,5 @@
 import server/scenarios { Reply }
-import ./scenes { compare_at_noon, engineer, ship, traffic, with_server }
+import ./scenes { compare_at_noon, engineer, noon, ship, traffic, with_server }
 
 with scenarios
 
@@ -13,7 +13,7 @@ fn texts(report: Reply, list: Str) -> List<Text> {
 // Every row of a report whose lists aren't cut.
 fn listed(report: Reply) -> List<Text> {
   var rows = List<Text>()
-  for list in ["appeared", "vanished", "surged"] {
+  for list in ["appeared", "vanished", "surged", "fell"] {
     size = report.int_at("{list}.templates.size")
     expect report.int_at("{list}.total") == size
     for i in 0..size {
@@ -180,5 +180,37 @@ test "a Docker log that turns from INFO to ERROR shows it" {
     _ = ship(docker_log("2027-01-06", "INFO").map(line => line[..]), at: before_noon)
     _ = ship(docker_log("2027-01-07", "ERROR").map(line => line[..]))
     expect listed(compare_at_noon()) == ["appeared 2: 0 to 1000", "vanished 1: 1000 to 0"]
+  })
+}
+
+fn ship_orders(orders: Int, hits: Int, at: Str = noon) {
+  for texts in traffic([("order was saved", orders), ("cache hit", hits)]).chunks(1_000) {
+    _ = ship(texts, at)
+  }
+}
+
+test "one late line doesn't hide a message that has stopped" {
+  with_server(() => {
+    ship_orders(3_000, 7_000, at: before_noon)
+    ship_orders(0, 7_000)
+    expect listed(compare_at_noon()) == ["vanished 1: 3000 to 0"]
+
+    ship_orders(1, 0)
+    expect compare_at_noon().json_at("fell")
+      == `{"total":1,"templates":[{"template":1,"text":"order was saved","before":3000,"after":1}]}`
+    expect listed(compare_at_noon()) == ["fell 1: 3000 to 1"]
+    expect listed(compare_at_noon("&min_count=3000")) == ["fell 1: 3000 to 1"]
+    expect listed(compare_at_noon("&min_count=3001")).is_empty()
+  })
+}
+
+test "a share has to shrink by the whole factor to have fallen" {
+  (orders, hits, fell) = each((20, 80, true), (21, 79, false), (20, 30, false), (80, 120, false))
+  with_server(() => {
+    ship_orders(40, 60, at: before_noon)
+    ship_orders(orders, hits)
+    expected: List<Text> = if fell { ["fell 1: 40 to 20"] } else { [] }
+    expect listed(compare_at_noon()) == expected
+    expect listed(compare_at_noon("&factor=3")).is_empty()
   })
 }
