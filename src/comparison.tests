@@ -87,7 +87,7 @@ test "doubling everything flags nothing" {
     _ = ship(usual, at: before_noon)
     _ = ship(usual + usual)
     report = compare_at_noon("&factor=1.01")
-    for list in ["appeared", "vanished", "surged"] { expect report.int_at("{list}.total") == 0 }
+    expect listed(report).is_empty()
   })
 }
 
@@ -119,7 +119,7 @@ test "doubling everything flags nothing, even if templates come to overlap" {
     _ = ship(usual, at: before_noon)
     _ = ship(usual + usual)
     report = compare_at_noon("&factor=1.01")
-    for list in ["appeared", "vanished", "surged"] { expect report.int_at("{list}.total") == 0 }
+    expect listed(report).is_empty()
   })
 }
 

@@ -283,6 +283,7 @@ test "doubling everything flags nothing, whatever happens in between" (seed: u64
     report = compare(before, after, "factor=1.01")
     expect report.lines_before == usual.size and report.lines_after == 2 * usual.size
     expect report.appeared.total + report.vanished.total + report.surged.total == 0
+    expect report.fell.total == 0 and compare(after, before, "factor=1.01").fell.total == 0
   })
 }
 

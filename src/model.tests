@@ -200,6 +200,7 @@ pub data Report is Json {
   appeared: Findings,
   vanished: Findings,
   surged: Findings,
+  fell: Findings,
 }
 
 // `percent` is the factor, times 100.
@@ -228,17 +229,16 @@ pub fn Model.report(
     )
   }
 
-  rows.retain(
-    ((finding, _, _)) => (if finding.after == 0 { finding.before } else { finding.after })
-      >= min_count
-  )
   rows.sort_by(((finding, was, now)) => (-(now - was).abs(), finding.template))
+  common_before = rows.filter(row => row.0.before >= min_count)
+  common_after = rows.filter(row => row.0.after >= min_count)
   Report {
     lines_before,
     lines_after,
-    appeared: findings(rows, limit, (was, now) => was == 0 and now > 0),
-    vanished: findings(rows, limit, (was, now) => was > 0 and now == 0),
-    surged: findings(rows, limit, (was, now) => was > 0 and now * 100 >= was * percent),
+    appeared: findings(common_after, limit, (was, now) => was == 0 and now > 0),
+    vanished: findings(common_before, limit, (was, now) => was > 0 and now == 0),
+    surged: findings(common_after, limit, (was, now) => was > 0 and now * 100 >= was * percent),
+    fell: findings(common_before, limit, (was, now) => now > 0 and was * 100 >= now * percent),
   }
 }
 
