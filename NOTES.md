@@ -12,8 +12,8 @@
 3. A template that I pinned never grows more general.
 4. A merge loses no count, and every template ID that I was ever given still works. The one exception is
    that an old ID can't be merged into another template than its survivor (rule 8).
-5. A surge is a rise in a template's share of the traffic, so doubling everything flags nothing.
-   For that, the same line always goes to the same template.
+5. A surge is a rise in a template's share of the traffic, and a fall is a drop in it, so doubling
+   everything flags nothing. For that, the same line always goes to the same template.
 6. Only shippers add lines, only engineers and maintainers read them, and only maintainers pin and merge.
 7. A blank with at most 100 different values shows every one with its true count, and no blank's list
    is empty. Data from earlier releases is the exception (below).
@@ -55,8 +55,9 @@
 - After a merge, reports on earlier periods show the merged template too.
 - A line is counted at its own timestamp, however far in the past or the future.
 - A period has to start and end on a whole minute, or on a whole `step` in UTC. A series has at most 20,000 steps. Two periods may overlap or differ in length.
+- A template in `fell` has lines in both periods. `/compare/values` has no such list.
 - "Appeared" and "vanished" look only at the two periods. So if a period has no traffic, `/compare` lists every template in the other that has `min_count` lines.
-- `min_count` and `min_percent` are asked of the after period, or of the before period for what vanished. They only leave rows out, of a list and its `total`. Verdicts and shares come from all the lines.
+- `min_count` and `min_percent` are asked of the after period, or of the before period for what vanished or fell. They only leave rows out, of a list and its `total`. Verdicts and shares come from all the lines.
 - Each list in a report starts with the share that moved the most. Moves are compared exactly, and equal ones go by template ID, then blank, then the value's byte order.
 - `/compare/values` looks only at templates that have lines in both periods, and at their blanks as they stand now. So a word counts even if it was fixed, or under another template, when its line arrived.
 - A row's `example` is the earliest line with that value in that blank, in the after period (before, if it vanished). Of equal timestamps, it's the lowest ID.

@@ -92,7 +92,7 @@ or `\u001b[Kerror`. So can a template that an earlier release saved, since it ke
 | `GET /templates/:id/values` | engineer | Up to 100 common values for each blank. Once it has had more, a count may be short by up to `undercount` |
 | `GET /templates/:id/counts?from&to&step` | engineer | Its count in each `minute` (the default), `hour` or `day` |
 | `GET /templates/:id/lines?from&cursor&limit` | engineer | Its lines, in time order, and then in the order that they arrived |
-| `GET /compare?before_from&before_to&after_from&after_to&factor&min_count&limit` | engineer | The templates that `appeared`, `vanished` and `surged`. A surge is a share of traffic that's at least `factor` (2) times what it was. Each needs `min_count` (1) lines |
+| `GET /compare?before_from&before_to&after_from&after_to&factor&min_count&limit` | engineer | The templates that `appeared`, `vanished`, `surged` and `fell`. A surge is a share of traffic that's at least `factor` (2) times what it was. `fell` has those that would have surged with the periods swapped, so one late line doesn't hide a message that has stopped. Each needs `min_count` (1) lines |
 | `GET /compare/values?before_from&before_to&after_from&after_to&factor&min_count&min_percent&template&limit` | engineer | The values that `appeared`, `vanished` and `surged` in the blanks of one `template`, or of all that have lines in both periods. A share is of the template's own lines. Each value needs `min_count` (20) lines and a share of `min_percent` (1) |
 | `PUT` or `DELETE /templates/:id/pin` | maintainer | Pins the template, or takes the pin off |
 | `POST /templates/:id/merge` | maintainer | Merges it `{"into": ID}`. With `"and_covered": true`, up to 5,000 others that the result covers are merged in too. `covered_left` says how many remain. If `:id` was already merged into some other template, the reply is 409 `already_merged` |
@@ -142,9 +142,10 @@ Back up `DATA` before an upgrade. This release opens an earlier one's data, but 
 - *Counts.* Each saved minute, hour and day, and each template's total, is the number of saved lines
   that belong in it.
 - *`/compare`.* `lines_before` and `lines_after` are the number of lines whose timestamps are in each
-  period. Each list is of just the templates that appeared, vanished or surged and have `min_count` lines,
+  period. Each list is of just the templates that appeared, vanished, surged or fell and have `min_count` lines,
   with their true counts and a true `total`. It's in order of the move in share and then of ID, and is cut
-  only at `limit`. A share that held steady or fell is never a surge.
+  only at `limit`. A share that held steady or fell is never a surge, and one that held steady or rose is
+  never in `fell`.
 - *Doubling.* If every line is in one period twice as often as in the other, or any other whole number
   of times, `/compare` flags nothing, whatever was learned, pinned or merged meanwhile.
 - *`/compare/values`.* These are proved of the step that judges one blank. Gathering the blank's values

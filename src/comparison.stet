@@ -43,6 +43,7 @@ data Report is Json {
   appeared: Findings,
   vanished: Findings,
   surged: Findings,
+  fell: Findings,
 }
 
 data Question {
@@ -51,6 +52,14 @@ data Question {
   factor: Factor,
   min_count: MinCount,
   limit: PageSize,
+}
+
+// A share fell if it would have surged with the periods swapped.
+fn Question.swapped(self) -> Question { Question { ..self, before: @after, after: @before } }
+
+fn Findings.swapped(self) -> Findings {
+  templates = @templates.map(row => Finding { ..row, before: row.after, after: row.before })
+  Findings { total: @total, templates }
 }
 
 fn show(_: Reader, request: Request, wanted: Wanted) -> Response {
@@ -72,6 +81,14 @@ fn compare(state: State, question: Question) -> Report {
       and is_right(state, question, :appeared, result.appeared)
       and is_right(state, question, :vanished, result.vanished)
       and is_right(state, question, :surged, result.surged)
+      and is_right(state, question.swapped(), :surged, result.fell.swapped())
+  }
+
+  // Nobody is told that a message is dying away unless its share really shrank.
+  claim if is_valid(state) {
+    every row in result.fell.templates {
+      row.after > 0 and row.after * result.lines_before < row.before * result.lines_after
+    }
   }
 
   // Doubling everything flags nothing, and nor does any other multiple, up or down. This is about
@@ -86,6 +103,7 @@ fn compare(state: State, question: Question) -> Report {
     }
   } by {
     repeats_get_no_verdict(state, question, times)
+    repeats_get_no_verdict(state, question.swapped(), times)
   }
 
   earlier = counts.by_template(state, question.before)
@@ -109,7 +127,9 @@ fn compare(state: State, question: Question) -> Report {
   }
 
   prove every id: TemplateId {
-    if is_valid(state) and verdict_for(state, question, id) is not none {
+    if is_valid(state)
+        and (verdict_for(state, question, id) is not none
+          or verdict_for(state, question.swapped(), id) is not none) {
       any shift in shifts { shift.id == id }
     }
   } by {
@@ -121,12 +141,16 @@ fn compare(state: State, question: Question) -> Report {
   prove shifts.all_distinct(shift => shift.id)
   prove if is_valid(state) { are_true(state, question, shifts) }
 
+  swapped = shifts.map(shift => Shift { id: shift.id, before: shift.after, after: shift.before })
+  prove if is_valid(state) { are_true(state, question.swapped(), swapped) }
+
   Report {
     lines_before,
     lines_after,
     appeared: findings(state, question, shifts, :appeared),
     vanished: findings(state, question, shifts, :vanished),
     surged: findings(state, question, shifts, :surged),
+    fell: findings(state, question.swapped(), swapped, :surged).swapped(),
   }
 }
 
@@ -162,7 +186,7 @@ fn first_few(state: State, shifts: [Shift], limit: PageSize) -> Findings {
 }
 
 spec fn Report.is_quiet(self) -> Bool {
-  @appeared.total == 0 and @vanished.total == 0 and @surged.total == 0
+  @appeared.total == 0 and @vanished.total == 0 and @surged.total == 0 and @fell.total == 0
 }
 
 // Lines are of one kind if they have the same words, but for those with digits, and the same alarm

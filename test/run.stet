@@ -13,7 +13,15 @@ data Findings is Json { total: Int, templates: List<Line> }
 data Value is Json { value: Text }
 data Blank is Json { common: List<Value> }
 data Blanks is Json { blanks: List<Blank> }
-data Report is Json { lines_after: Int, appeared: Findings, vanished: Findings, surged: Findings }
+
+data Report is Json {
+  lines_after: Int,
+  appeared: Findings,
+  vanished: Findings,
+  surged: Findings,
+  fell: Findings,
+}
+
 data Change is Json { text: Text, value: Text }
 data Changes is Json { total: Int, values: List<Change> }
 data ValueReport is Json { appeared: Changes, vanished: Changes, surged: Changes }
@@ -43,11 +51,12 @@ fn check_largest_replies(shipper: web.Client, engineer: web.Client, edit rng: ra
   if blanks.count(blank => blank.common.size == 100) != 128 { panic("common values were lost") }
 
   for _ in 0..200 {
-    texts = List.filled_by(3, _ => padded(random_words(edit rng, 1).trim()))
-    (vanishing, surging, appearing) = (texts[0], texts[1], texts[2])
+    texts = List.filled_by(4, _ => padded(random_words(edit rng, 1).trim()))
+    (vanishing, surging, appearing, falling) = (texts[0], texts[1], texts[2], texts[3])
     _ = ship(shipper, 14, [vanishing, surging])
+    _ = ship(shipper, 14, [falling, falling])
     _ = ship(shipper, 15, [surging, surging])
-    _ = ship(shipper, 15, [appearing])
+    _ = ship(shipper, 15, [appearing, falling])
   }
 
   report = get_large<Report>(
@@ -55,7 +64,7 @@ fn check_largest_replies(shipper: web.Client, engineer: web.Client, edit rng: ra
     "/compare?before_from=2027-03-01T14:00:00Z&before_to=2027-03-01T15:00:00Z&after_from=2027-03-01T15:00:00Z&after_to=2027-03-01T16:00:00Z&factor=1.1&limit=200",
   )
 
-  for list in [report.appeared, report.vanished, report.surged] {
+  for list in [report.appeared, report.vanished, report.surged, report.fell] {
     check_longest(list.templates, 200)
   }
 
@@ -67,7 +76,7 @@ fn check_largest_replies(shipper: web.Client, engineer: web.Client, edit rng: ra
     next = page.next
   }
 
-  check_longest(templates, 600)
+  check_longest(templates, 800)
 }
 
 fn longest_values(limit: Int) -> Url {
@@ -134,7 +143,7 @@ fn main() {
   )
 
   if report.lines_after != 20_000 { panic("lines were lost or counted twice") }
-  if report.appeared.total + report.vanished.total + report.surged.total != 0 {
+  if [report.appeared, report.vanished, report.surged, report.fell].any(list => list.total != 0) {
     panic("doubling everything flagged something")
   }
 
