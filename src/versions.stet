@@ -1,4 +1,5 @@
 // Every pattern that any template has ever had, and a quick way to find those that are like a line.
+import xxh
 import server/store
 import ./pattern { Pattern, Reading }
 import ./state { TemplateId }
@@ -61,8 +62,9 @@ pub VersionIndexes is store.Indexes<VersionId, Version> {
   }
 }
 
-// A pattern's length, a position in it, and how the word there begins.
-pub type WordKey = (Int, Int, Text)
+// A pattern's length, a position in it, and a hash of the word there, which may be too long for a
+// key. Two words with one hash only cost time, since each candidate is then compared in full.
+pub type WordKey = (Int, Int, u64)
 
 fn word_keys(pattern: Pattern) -> List<WordKey> {
   claim every key: WordKey { result.has(key) == has_word(pattern, key) }
@@ -93,7 +95,7 @@ fn word_keys(pattern: Pattern) -> List<WordKey> {
     }
 
     if slot.fixed_word() is some(word) {
-      keys.push((pattern.slots.size, position, word.first_bytes(64)))
+      keys.push((pattern.slots.size, position, xxh.xxh64(word)))
     }
   }
 
@@ -165,11 +167,11 @@ spec fn has_room_for(wider: Pattern, pattern: Pattern) -> Bool {
 }
 
 spec fn has_word(pattern: Pattern, key: WordKey) -> Bool {
-  (length, position, start) = key
+  (length, position, hash) = key
   length == pattern.slots.size
     and 0 <= position < length
     and pattern.slots[position].fixed_word() is some(word)
-    and word.first_bytes(64) == start
+    and xxh.xxh64(word) == hash
 }
 
 spec fn is_loose(pattern: Pattern) -> Bool {
