@@ -1,0 +1,58 @@
+// Times the shipping of lines whose words all come from short lists, so that no word is rare.
+import random
+import ./driver { merge_all, ship_within, start_in, stop }
+
+const csv_columns = """
+  GET POST PUT DELETE
+  http https
+  US DE FR GB JP BR IN CA AU MX
+  chrome firefox safari edge
+  windows macos linux android ios
+  free pro team enterprise
+  HIT MISS BYPASS
+  gzip br none
+  /home /cart /search /item /login /help /checkout /account
+  en de fr ja pt es
+  """
+
+fn pick(edit rng: random.Rng, choices: Str) -> Text {
+  words = choices.words().list()
+  copy words[rng.below(words.size)]
+}
+
+fn csv_line(edit rng: random.Rng) -> Text {
+  "10.0.0.7,{csv_columns.lines().map(column => pick(edit rng, column)).join(",")},200"
+}
+
+fn check_csv(edit rng: random.Rng) {
+  var server = start_in("csv")
+  texts = List.filled_by(30_000, _ => csv_line(edit rng))
+  templates = ship_within(30s, texts)
+  for id in 2..=(templates.max() else 1) {
+    if merge_all(id, 1) == "<#>,{"<*>,".repeat(10)}<#>" { break }
+  }
+
+  stop(server)
+  server = start_in("csv")
+  later = ship_within(2s, List.filled_by(1_000, _ => csv_line(edit rng)))
+  if later.any(id => id != 1) { panic("a line missed the merged template") }
+  stop(server)
+}
+
+fn name_of(place: Int) -> Text { "{Char(u8('a' + place / 26))}{Char(u8('a' + place % 26))}" }
+
+fn check_flags(edit rng: random.Rng) {
+  server = start_in("flags")
+  texts = List.filled_by(5_000, _ => {
+    "flags {List.filled_by(40, i => "{name_of(i)}={pick(edit rng, "true false")}").join(" ")}"
+  })
+
+  _ = ship_within(30s, texts)
+  stop(server)
+}
+
+fn main() {
+  var rng = random.new(1)
+  check_csv(edit rng)
+  check_flags(edit rng)
+}
