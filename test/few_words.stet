@@ -1,6 +1,6 @@
 // Times the shipping of lines whose words all come from short lists, so that no word is rare.
 import random
-import ./driver { merge_all, ship_within, start_in, stop }
+import ./driver { merge_all, random_words, ship_within, start_in, stop }
 
 const csv_columns = """
   GET POST PUT DELETE
@@ -51,8 +51,34 @@ fn check_flags(edit rng: random.Rng) {
   stop(server)
 }
 
+// A column has a few words of its own, or numbers among those, or an alarm word among them, or
+// numbers that differ only in their alarm words.
+fn draw_column(edit rng: random.Rng, kind: Int, most_words: Int) -> Text {
+  own = random_words(edit rng, 1 + rng.below(most_words))
+  match kind {
+    0 => own + random_words(edit rng, 1)
+    1 => "{own} 7"
+    2 => "{own} failed"
+    else => "n1:ok n1:failed"
+  }
+}
+
+// Each log has its own number of words, so they can share a server.
+fn check_drawn_logs(edit rng: random.Rng) {
+  server = start_in("drawn")
+  for round in 0..12 {
+    width = 8 + 10 * round + rng.below(10)
+    columns = List.filled_by(width, _ => draw_column(edit rng, round % 4, [1, 4, 12][round % 3]))
+    texts = List.filled_by(4_000, _ => columns.map(column => pick(edit rng, column)).join(","))
+    _ = ship_within(10s, texts)
+  }
+
+  stop(server)
+}
+
 fn main() {
   var rng = random.new(1)
   check_csv(edit rng)
   check_flags(edit rng)
+  check_drawn_logs(edit rng)
 }
