@@ -1,13 +1,14 @@
 // Finds or makes the template for a line.
 import ./homes { is_home }
 import ./pattern { Pattern, Reading }
+import ./shelves { Prospect, Shelf, Shelves }
 import ./state { State, Template, TemplateId }
 import ./tally { Tally }
 import ./validity { is_valid }
 import ./versions { VersionId }
 
 // Returns a current template that takes the line.
-pub fn learn(edit state: State, line: Reading) -> TemplateId {
+pub fn learn(edit state: State, edit shelves: Shelves, line: Reading) -> TemplateId {
   claim state.keeps_pins_of(old state)
   claim if is_valid(old state) { is_valid(state) }
   claim state.keeps_history_of(old state)
@@ -29,10 +30,15 @@ pub fn learn(edit state: State, line: Reading) -> TemplateId {
     }
   }
 
-  candidates = versions.candidates(state.versions, line)
-  if first_to_cover(state, candidates, line) is some(id) { return state.current_id(id) }
+  length = line.pattern.slots.size
+  edit shelf = shelves.get_or_insert_by(length, () => Shelf(state.versions, length))
+  few = shelf.few_candidates(state.versions, line)
+  if first_to_cover(state, few else shelf.may_take(line), line) is some(id) {
+    return state.current_id(id)
+  }
 
-  id = closest_to_widen(state, candidates, line.pattern) else return create(edit state, line)
+  prospects = few?.map(id => (0, id)) else shelf.may_widen(line.pattern)
+  id = closest_to_widen(state, prospects, line.pattern) else return create(edit state, line)
   wide = state.template(id).pattern.widened(line.pattern)
     else panic("a close template has the line's length")
   state.widen(id, wide)
@@ -70,12 +76,13 @@ fn first_to_cover(state: State, candidates: [VersionId], line: Reading) -> Templ
 }
 
 // The unpinned template that would have the fewest free blanks, and then the oldest.
-fn closest_to_widen(state: State, candidates: [VersionId], line: Pattern) -> TemplateId? {
+fn closest_to_widen(state: State, prospects: [Prospect], line: Pattern) -> TemplateId? {
   claim if result is some(id) { is_unpinned(state, id) }
   claim if is_valid(state) and result is some(id) { is_close(state, id, line) }
 
   var best: (Int, TemplateId)? = none
-  for version_id in candidates {
+  for (fewest_blanks, version_id) in prospects {
+    if best is some((blanks, _)) and blanks < fewest_blanks { break }
     found = state.versions.read(
       version_id,
       version => (version.pattern.free_blanks_with(line), version.template),

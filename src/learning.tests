@@ -3,8 +3,10 @@ import ./merging
 import ./words
 
 fn learn_all(edit state: State, lines: [Str]) -> List<TemplateId> {
-  var ids = List<TemplateId>()
-  for line in lines { ids.push(learn(edit state, pattern.read(words.split(line)))) }
+  var ids = List<TemplateId>(), batch: Shelves = Map()
+  for line in lines {
+    ids.push(learn(edit state, edit batch, pattern.read(words.split(line))))
+  }
 
   ids
 }
@@ -238,6 +240,10 @@ fn PlainLearner.merge(edit self, source: Int, target: Int) {
   }
 }
 
+fn text_for(line: Str) -> Text {
+  line.chars.map(symbol => "{symbol} ").join("").replace("#", "42").replace("!", "error")
+}
+
 // Few enough symbols that lines are often alike, and enough that the index is worth using.
 const symbols = "aaaabbcdefg#!"
 
@@ -252,7 +258,7 @@ test "the index finds what trying every template would, and no line changes its 
   for _ in 0..80 {
     var line = ""
     for _ in 0..length % 7 + rng.below(2) { line.push(symbols[rng.below(symbols.size)]) }
-    text = line.chars.map(symbol => "{symbol} ").join("").replace("#", "42").replace("!", "error")
+    text = text_for(line)
     id = plain.learn(line, state.last_template_id + 1)
     expect learn_all(edit state, [text]) == [id]
     learned.push((text, id))
@@ -273,5 +279,29 @@ test "the index finds what trying every template would, and no line changes its 
 
   for (text, id) in learned {
     expect learn_all(edit state, [text]) == [state.current_id(id)]
+  }
+}
+
+// No word is rare in these, so most of each batch is looked up on a shelf.
+test "a large batch from a few words goes where trying every template would put it" (seed: u64) {
+  var rng = random.new(seed), state = State {}, plain = PlainLearner {}
+  length = 4 + rng.below(9)
+  for _ in 0..3 {
+    var texts = List<Text>(), expected = List<Int>(), last_id = state.last_template_id
+    for _ in 0..80 {
+      var line = ""
+      for _ in 0..length { line.push("aaaaabbbbcc#!"[rng.below(13)]) }
+      texts.push(text_for(line))
+      expected.push(plain.learn(line, last_id + 1))
+      last_id = max(last_id, expected[expected.size - 1])
+    }
+
+    expect learn_all(edit state, texts.map(text => text[..])) == expected
+    ids = plain.patterns.keys().filter(id => not plain.pinned.has(id))
+    if ids.size < 3 { return }
+    plain.merge(ids[0], ids[1])
+    merging.merge(edit state, ids[0], ids[1])
+    plain.pinned.add(ids[2])
+    _ = state.templates.update(ids[2], template => { template.is_pinned = true })
   }
 }

@@ -7,6 +7,7 @@ import ./learning
 import ./packing
 import ./pattern
 import ./periods { Minute, Step }
+import ./shelves { Shelves }
 import ./state { Line, LineId, Seen, State, TemplateId }
 import ./validity { is_valid }
 import ./words { Split }
@@ -41,7 +42,7 @@ pub fn add(edit state: State, batch: [Incoming]) -> List<Receipt> {
 
   claim if is_valid(old state) { homes.new_lines_are_home(old state, state) }
 
-  var ids = List<TemplateId>()
+  var ids = List<TemplateId>(), shelves: Shelves = Map()
   for done, line in batch {
     invariant state.keeps_pins_of(old state)
       and state.keeps_history_of(old state)
@@ -51,7 +52,7 @@ pub fn add(edit state: State, batch: [Incoming]) -> List<Receipt> {
         and every i in 0..done { is_home(state, pattern.read(batch[i].split), ids[i]) }
     }
 
-    ids.push(learning.learn(edit state, pattern.read(line.split)))
+    ids.push(learning.learn(edit state, edit shelves, pattern.read(line.split)))
   }
 
   groups = positions_of(ids)

@@ -1,5 +1,6 @@
 import server/scenarios { power_loss, start }
 import ./learning
+import ./shelves { Shelves }
 import ./pattern
 import ./words
 import ./scenes { compare_at_noon, engineer, maintainer, merge_templates, ship, with_server }
@@ -129,9 +130,9 @@ test "a merge takes in the other templates that it covers only if it's asked to"
 }
 
 test "covered templates are merged a few at a time, oldest first" {
-  var state = State {}
+  var state = State {}, batch: Shelves = Map()
   for name in ["ann", "bo", "cy", "di", "ed"] {
-    _ = learning.learn(edit state, pattern.read(words.split("hi {name}")))
+    _ = learning.learn(edit state, edit batch, pattern.read(words.split("hi {name}")))
   }
 
   merge(edit state, 1, 3)

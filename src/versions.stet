@@ -102,24 +102,23 @@ fn word_keys(pattern: Pattern) -> List<WordKey> {
   keys
 }
 
-// Includes every version that covers the line or could be widened for it, oldest first.
+// Includes every version that covers the line or could be widened for it, oldest first. Returns
+// none if that would mean reading over `most` entries of the index.
 //
 // A specific pattern has two fixed words for each free blank, so it can differ from the line in at
 // most a third of the line's fixed words. It then has one of any selection that's larger than that,
 // and the rarest words are the cheapest to look up.
-pub fn candidates(versions: Versions, line: Reading) -> List<VersionId> {
-  claim result.is_sorted()
-  claim every id: VersionId {
-    if covers(versions, id, line) { result.has(id) }
-  }
+pub fn candidates(versions: Versions, line: Reading, most: Int) -> List<VersionId>? {
+  claim if result is some(ids) { are_candidates(versions, ids, line) }
 
   length = line.pattern.slots.size
   var keys = word_keys(line.pattern).map(key => (versions.count_by(it => it.word, key), key))
   keys.sort_by_int(((count, _)) => count)
   rarest = keys.first_items(keys.size / 3 + 1)
-  if rarest.sum(((count, _)) => count) >= versions.count_by(it => it.length, length) {
-    return versions.all_with_key(it => it.length, length).keys()
-  }
+  by_length = versions.count_by(it => it.length, length)
+  by_word = rarest.sum(((count, _)) => count) + versions.count_by(it => it.loose, length)
+  if min(by_length, by_word) > most { return none }
+  if by_length <= by_word { return versions.all_with_key(it => it.length, length).keys() }
 
   prove every wider: Pattern {
     if has_room_for(wider, line.pattern) and not is_loose(wider) {
@@ -152,6 +151,13 @@ pub fn candidates(versions: Versions, line: Reading) -> List<VersionId> {
   ids.sort()
   ids.dedup()
   ids
+}
+
+// Whether these include every version that takes the line, oldest first.
+pub spec fn are_candidates(versions: Versions, ids: [VersionId], line: Reading) -> Bool {
+  ids.is_sorted() and every id: VersionId {
+    if covers(versions, id, line) { ids.has(id) }
+  }
 }
 
 pub spec fn covers(versions: Versions, id: VersionId, line: Reading) -> Bool {

@@ -9,8 +9,8 @@ test "a line isn't tried against others for having most of a word in common" (se
     ("a".repeat(rng.below(1 << rng.below(16))), "z".repeat(rng.below(1 << rng.below(16))))
   for id in 1..=10 {
     line = pattern.read(words.split("deleted {before}{Char(u8('b' + id))}{after}"))
-    expect candidates(versions, line).is_empty()
+    expect candidates(versions, line, most: 0)?.size == 0
     versions.insert(id, Version { template: id, pattern: line.pattern, is_older: false })
-    expect candidates(versions, line) == [id]
+    expect candidates(versions, line, most: 1) == [id]
   }
 }

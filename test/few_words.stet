@@ -59,7 +59,7 @@ fn draw_column(edit rng: random.Rng, kind: Int, most_words: Int) -> Text {
     0 => own + random_words(edit rng, 1)
     1 => "{own} 7"
     2 => "{own} failed"
-    else => "n1:ok n1:failed"
+    else => "1:ok 1:err"
   }
 }
 

@@ -1,0 +1,154 @@
+// Finds the versions that are like a line when the index is no help, because none of its words is
+// rare. A shelf has a byte for each word of each version of one length, so a line is compared with
+// dozens of versions in one instruction. It's only kept for one batch, so it's never out of step
+// with a change that was refused.
+import xxh
+import ./pattern { InnerAlarms, Pattern, Reading, Slot }
+import ./state { TemplateId }
+import ./versions { Version, VersionId, Versions }
+
+// By the number of words.
+pub type Shelves = Map<Int, Shelf>
+
+pub type Shelf {
+  rows: List<Row> = [],                   // oldest first
+  columns: List<List<Code>>,              // For each position, there's a code for each row.
+  latest: Map<TemplateId, Size> = Map(),  // each template's newest row
+
+  // How many more versions may be tried one by one before it would pay to fill the shelf.
+  patience: Int,
+}
+
+data Row { id: VersionId, inner_alarms: List<InnerAlarms>?, alarm_positions: List<Size> }
+
+// Different words can have one code, so a shelf only rules versions out.
+type Code = u8
+
+const free_blank: Code = 0
+const number: Code = 1
+
+// The position is in the hash so that "true" and "false" can't clash all along a line.
+fn code_of(slot: Slot, position: Size) -> Code {
+  word = slot.fixed_word() else return number
+  u8(2 + xxh.xxh64(word, u64(position)) % 254)
+}
+
+fn saved_code_of(slot: Slot, position: Size) -> Code {
+  if slot is :value | :anything { free_blank } else { code_of(slot, position) }
+}
+
+pub fn Shelf.new(all: Versions, length: Size) -> Shelf {
+  Shelf {
+    columns: List.filled(length, List<Code>()),
+    patience: all.count_by(it => it.length, length),
+  }
+}
+
+// Once a shelf is filled, searching this many rows is as quick as asking the index about each word.
+const quick_rows = 10_000
+
+// The index's candidates for the line, if they're few. Otherwise it brings the shelf up to date,
+// to be asked instead.
+pub fn Shelf.few_candidates(edit self, all: Versions, line: Reading) -> List<VersionId>? {
+  if @rows.is_empty() or @rows.size > quick_rows {
+    // Searching a shelf costs about as much as trying this many.
+    few = 16 + all.count_by(it => it.length, @columns.size) / 64
+    if versions.candidates(all, line, most: max(few, @patience)) is some(ids) {
+      @patience = max(@patience - ids.size, 0)
+      return ids
+    }
+  }
+
+  @patience = 0
+  @catch_up(all)
+  none
+}
+
+fn Shelf.catch_up(edit self, all: Versions) {
+  for id in all.all_with_key(it => it.length, @columns.size).after(@rows.last()?.id).keys() {
+    @push(id, all.get(id) else panic("the index has just the saved versions"))
+  }
+}
+
+fn Shelf.push(edit self, id: VersionId, version: Version) {
+  shape = version.pattern
+  for position, edit column in @columns {
+    column.push(saved_code_of(shape.slots[position], position))
+  }
+
+  @latest[version.template] = @rows.size
+  @rows.push(Row { id, inner_alarms: shape.inner_alarms, alarm_positions: alarm_positions(shape) })
+}
+
+fn alarm_positions(shape: Pattern) -> List<Size> {
+  var positions = List<Size>()
+  for position, slot in shape.slots {
+    if slot is :alarm(_) | :anything { positions.push(position) }
+  }
+
+  positions
+}
+
+// Includes every version that takes the line, oldest first.
+pub fn Shelf.may_take(self, line: Reading) -> List<VersionId> {
+  var misses = List.filled(@rows.size, u8(0))
+  for position, column in @columns {
+    mark_misses(edit misses, column, code_of(line.pattern.slots[position], position))
+  }
+
+  var ids = List<VersionId>()
+  for at, row in @rows {
+    if misses[at] == 0 and row.may_have_alarms_of(line) { ids.push(row.id) }
+  }
+
+  ids
+}
+
+fn Row.may_have_alarms_of(self, line: Reading) -> Bool {
+  @inner_alarms is none
+    or @inner_alarms == line.pattern.inner_alarms
+    or @inner_alarms == line.plain_alarms
+}
+
+simd fn mark_misses(edit misses: [u8], column: [Code], code: Code) {
+  require misses.size == column.size
+
+  for at in 0..column.size {
+    misses[at] |= if column[at] == code or column[at] == free_blank { 0 } else { 1 }
+  }
+}
+
+// A version, after the fewest free blanks that it could have if it were widened for a line.
+pub type Prospect = (Int, VersionId)
+
+// Includes every template's newest version that could be widened for the line, closest first.
+pub fn Shelf.may_widen(self, line: Pattern) -> List<Prospect> {
+  var same_words = List.filled(@rows.size, u8(0)), same_numbers = List.filled(@rows.size, u8(0))
+  for position, column in @columns {
+    code = code_of(line.slots[position], position)
+    edit same = if code == number { same_numbers } else { same_words }
+    count_matches(edit same, column, code)
+  }
+
+  positions = alarm_positions(line)
+  var prospects = List<Prospect>()
+  for _, at in @latest {
+    free_blanks = @columns.size - same_words[at] - same_numbers[at]
+    if same_words[at] < 2 * free_blanks { continue }
+    row = @rows[at]
+    if row.alarm_positions == positions and row.inner_alarms == line.inner_alarms {
+      prospects.push((free_blanks, row.id))
+    }
+  }
+
+  prospects.sort_by_int(((free_blanks, _)) => free_blanks)
+  prospects
+}
+
+simd fn count_matches(edit counts: [u8], column: [Code], code: Code) {
+  require counts.size == column.size
+
+  for at in 0..column.size {
+    counts[at] += if column[at] == code { 1 } else { 0 }
+  }
+}
