@@ -9,6 +9,7 @@ pub data NewLine is Json { at: Text, text: Text }
 data Batch is Json { lines: List<NewLine> }
 pub data Receipt is Json { id: Int, template: Int }
 data Receipts is Json { lines: List<Receipt> }
+data Page is Json { lines: List<Receipt>, next: Int? }
 data Merged is Json { text: Text, covered_left: Int }
 
 pub const shipper_token: Literal = "shipper-token-for-the-script"
@@ -82,6 +83,28 @@ pub fn merge_all(source: Int, target: Int) -> Text {
     merged = client(maintainer_token).post_json<Merged>("/templates/{source}/merge", body)
     if merged.covered_left == 0 { return merged.text }
   }
+}
+
+// The time that's this many minutes after 10:00.
+pub fn at_minute(minute: Int) -> Text {
+  "2027-03-01T{10 + minute / 60}:{(minute % 60).zero_pad(2)}:00Z"
+}
+
+// Reads full pages of a template's lines, and gives up once that has taken too long. Returns their
+// ids.
+pub fn list_within(limit: Duration, template: Int, from: Str, pages: Int) -> List<Int> {
+  (engineer, began) = (client(engineer_token), Clock.monotonic())
+  var ids = List<Int>(), cursor = ""
+  for done in 1..=pages {
+    page =
+      engineer.get_json<Page>("/templates/{template}/lines?limit=200&from={from}&cursor={cursor}")
+    ids.append(page.lines.map(line => line.id))
+    cursor = "{page.next else panic("the lines ended early")}"
+    if Clock.monotonic() - began > limit { panic("{done} of {pages} pages took over {limit}") }
+  }
+
+  Console.print("{pages} pages took {Clock.monotonic() - began}.")
+  ids
 }
 
 pub fn random_letters(edit rng: random.Rng, count: Int) -> Text {
