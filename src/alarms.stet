@@ -33,8 +33,7 @@ pub fn inside(word: Str) -> List<Text> {
     if not is_in_part(word.bytes, at) {
       start = at + 1
     } else if not is_in_part(word.bytes, at + 1) {
-      part = without_color(word.bytes[start..at + 1])
-      if part.utf8()?.lower_ascii() is some(name) and alarm_words.has(name) {
+      if alarm_named(without_color(word.bytes[start..at + 1])) is some(name) {
         found.push_unique(name)
       }
     }
@@ -42,6 +41,14 @@ pub fn inside(word: Str) -> List<Text> {
 
   found.sort()
   found
+}
+
+const longest_alarm = alarm_words.map(name => name.size).max() else 0
+
+fn alarm_named(part: [u8]) -> Text? {
+  if part.size > longest_alarm { return none }
+  name = (try part.utf8()).lower_ascii()
+  if alarm_words.has(name) { name } else { none }
 }
 
 // Digits don't end a part, or random ids would often spell "err".
@@ -73,15 +80,15 @@ pub fn wrapped(line: Split, position: Size) -> List<Text> {
     return found
   }
 
-  setting = setting_of(line, position)
+  context = context_of(line, position)
   for at in 0..word.size {
     invariant start <= at and found.size <= at
 
     if not is_alphanumeric(word, at) {
       start = at + 1
     } else if not is_alphanumeric(word, at + 1) {
-      (name, end) = alarm_in(word, start, at + 1, setting) else continue
-      if stands_apart(word, start, end, setting) { found.push_unique(name) }
+      (name, end) = alarm_in(word, start, at + 1, context) else continue
+      if stands_apart(word, start, end, context) { found.push_unique(name) }
     }
   }
 
@@ -96,7 +103,7 @@ pub fn in_either(plain: [Text], others: [Text]) -> List<Text> {
 
 // What the rest of its line says about a word. `[` separates words, and so does a quote at a word's
 // edge, so the word alone doesn't show them.
-data Setting {
+data Context {
   follows_escape: Bool,  // It comes right after a terminal's "\u{1b}[".
   follows_quote: Bool,
 
@@ -106,7 +113,7 @@ data Setting {
   last_closing_quote: Int,
 }
 
-fn setting_of(line: Split, position: Size) -> Setting {
+fn context_of(line: Split, position: Size) -> Context {
   require position < line.words.size
 
   (word, gap) = (line.words[position], line.gaps[position])
@@ -114,7 +121,7 @@ fn setting_of(line: Split, position: Size) -> Setting {
     or line.words[..position].any(text => text.has('\''))
   has_quote_after = line.gaps[position + 1..].any(text => text.has('\''))
     or line.words[position + 1..].any(text => last_closing_quote(text) >= 0)
-  Setting {
+  Context {
     follows_escape: position > 0 and line.words[position - 1].ends_with("\u{1b}") and gap == "[",
     follows_quote: gap.ends_with("'"),
     first_quote: if has_quote_before { -1 } else { word.find_or_end('\'') },
@@ -132,11 +139,11 @@ fn last_closing_quote(word: [u8]) -> Int {
 }
 
 // The alarm word that a run of letters and digits spells or begins, and where that ends.
-fn alarm_in(word: [u8], start: Int, end: Int, setting: Setting) -> (Text, Int)? {
+fn alarm_in(word: [u8], start: Int, end: Int, context: Context) -> (Text, Int)? {
   (before, run, rest) = (try word.slice(0, start), try word.slice(start, end), word[end..])
   has_escape_letter = match run.first() else return none {
     't' | 'n' | 'r' => before.ends_with("\\")
-    'K' => if start == 0 { setting.follows_escape } else { before.ends_with("\u{1b}[") }
+    'K' => if start == 0 { context.follows_escape } else { before.ends_with("\u{1b}[") }
     else => false
   }
 
@@ -148,20 +155,19 @@ fn alarm_in(word: [u8], start: Int, end: Int, setting: Setting) -> (Text, Int)? 
 
 // The alarm word that these letters are, and how many bytes of `rest` it takes to finish it.
 fn spelled(letters: [u8], rest: [u8]) -> (Text, u8)? {
-  name = (try letters.utf8()).lower_ascii()
-  if alarm_words.has(name) { return (name, 0) }
-  if name != "can" { return none }
+  if alarm_named(letters) is some(name) { return (name, 0) }
+  if not letters.equals_no_case_ascii("can") { return none }
   at: u8 = if rest.starts_with("'") { 1 } else if rest.starts_with("’") { 3 } else { return none }
   if rest.get(at)?.lower_ascii() != 't' or is_alphanumeric(rest, at + 1) { return none }
   ("can't", at + 1)
 }
 
 // A quote that touches an alarm word has to be one of a pair, or "error's" would count.
-fn stands_apart(word: [u8], start: Size, end: Int, setting: Setting) -> Bool {
-  is_opened = if start == 0 { setting.follows_quote } else { word.get(start - 1) == '\'' }
+fn stands_apart(word: [u8], start: Size, end: Int, context: Context) -> Bool {
+  is_opened = if start == 0 { context.follows_quote } else { word.get(start - 1) == '\'' }
   if word.get(end) == '\'' {
-    is_opened or (setting.first_quote < start and not is_alphanumeric(word, end + 1))
+    is_opened or (context.first_quote < start and not is_alphanumeric(word, end + 1))
   } else {
-    start == 0 or not is_opened or setting.last_closing_quote >= end
+    start == 0 or not is_opened or context.last_closing_quote >= end
   }
 }
