@@ -84,13 +84,6 @@ fn compare(state: State, question: Question) -> Report {
       and is_right(state, question.swapped(), :surged, result.fell.swapped())
   }
 
-  // Nobody is told that a message is dying away unless its share really shrank.
-  claim if is_valid(state) {
-    every row in result.fell.templates {
-      row.after > 0 and row.after * result.lines_before < row.before * result.lines_after
-    }
-  }
-
   // Doubling everything flags nothing, and nor does any other multiple, up or down. This is about
   // the saved lines themselves, whatever was learned, pinned or merged while they came in.
   claim every times: Int {
@@ -182,6 +175,17 @@ fn first_few(state: State, shifts: [Shift], limit: PageSize) -> Findings {
       before: shift.before.count,
       after: shift.after.count,
     }),
+  }
+}
+
+// Nobody is told that a message is dying away unless its share really shrank.
+pub proof fn what_fell_has_shrunk(state: State, question: Question, fell: Findings) {
+  claim if is_right(state, question.swapped(), :surged, fell.swapped()) {
+    every row in fell.templates {
+      row.after > 0
+        and row.after * in_period(state, none, question.before)
+          < row.before * in_period(state, none, question.after)
+    }
   }
 }
 

@@ -1,13 +1,13 @@
 // Finds or makes the template for a line.
 import ./homes { is_home }
 import ./pattern { Pattern, Reading }
-import ./shelves { Prospect, Shelf, Shelves }
+import ./shelves { mirror, Prospect, Shelf, Shelves }
 import ./state { State, Template, TemplateId }
 import ./tally { Tally }
 import ./validity { is_valid }
 import ./versions { VersionId }
 
-// Returns a current template that takes the line.
+// Returns a current template that takes the line. Each batch starts with no shelves.
 pub fn learn(edit state: State, edit shelves: Shelves, line: Reading) -> TemplateId {
   claim state.keeps_pins_of(old state)
   claim if is_valid(old state) { is_valid(state) }
@@ -15,7 +15,9 @@ pub fn learn(edit state: State, edit shelves: Shelves, line: Reading) -> Templat
   claim if is_valid(old state) { state.keeps_ids_of(old state) }
 
   // The line goes to its home, which is made now if it had none.
-  claim if is_valid(old state) { is_home(state, line, result) }
+  claim if is_ready(old state, old shelves) {
+    is_ready(state, shelves) and is_home(state, line, result)
+  }
 
   // Bad news isn't mixed with other news: a pattern that's made for a line has just that line's
   // alarm words, and so had the pattern that it replaces.
@@ -42,21 +44,21 @@ pub fn learn(edit state: State, edit shelves: Shelves, line: Reading) -> Templat
   wide = state.template(id).pattern.widened(line.pattern)
     else panic("a close template has the line's length")
   state.widen(id, wide)
-  prove if is_valid(old state) { homes.is_first_cover(state, line, state.versions.size()) }
+  prove if is_ready(old state, old shelves) {
+    homes.is_first_cover(state, line, state.versions.size())
+  }
+
   id
 }
 
 // Templates can come to overlap. A line stays with the one that covered it first, since moving to
 // another would look like a surge. That's why old versions are searched, even of merged templates.
 fn first_to_cover(state: State, candidates: [VersionId], line: Reading) -> TemplateId? {
-  proved require candidates.is_sorted()
-  proved require every id: VersionId {
-    if versions.covers(state.versions, id, line) { candidates.has(id) }
-  }
-
-  claim match result {
-    some(id) => is_home(state, line, state.current_id(id))
-    none => is_new(state, line)
+  claim if versions.are_candidates(state.versions, candidates, line) {
+    match result {
+      some(id) => is_home(state, line, state.current_id(id))
+      none => is_new(state, line)
+    }
   }
 
   for done, id in candidates {
@@ -99,6 +101,10 @@ fn closest_to_widen(state: State, prospects: [Prospect], line: Pattern) -> Templ
   }
 
   best?.1
+}
+
+pub spec fn is_ready(state: State, shelves: Shelves) -> Bool {
+  is_valid(state) and mirror(shelves, state.versions)
 }
 
 spec fn is_unpinned(state: State, id: TemplateId) -> Bool {

@@ -42,19 +42,7 @@ pub fn add(edit state: State, batch: [Incoming]) -> List<Receipt> {
 
   claim if is_valid(old state) { homes.new_lines_are_home(old state, state) }
 
-  var ids = List<TemplateId>(), shelves: Shelves = Map()
-  for done, line in batch {
-    invariant state.keeps_pins_of(old state)
-      and state.keeps_history_of(old state)
-      and ids.size == done
-    invariant if is_valid(old state) {
-      is_valid(state)
-        and every i in 0..done { is_home(state, pattern.read(batch[i].split), ids[i]) }
-    }
-
-    ids.push(learning.learn(edit state, edit shelves, pattern.read(line.split)))
-  }
-
+  ids = learn_all(edit state, batch)
   groups = positions_of(ids)
   first_id = state.line_count + 1
   for id, positions in groups {
@@ -75,6 +63,31 @@ pub fn add(edit state: State, batch: [Incoming]) -> List<Receipt> {
 
   state.line_count += batch.size
   List.filled_by(batch.size, i => Receipt { id: first_id + i, template: ids[i] })
+}
+
+// Each line's template.
+fn learn_all(edit state: State, batch: [Incoming]) -> List<TemplateId> {
+  claim state.keeps_pins_of(old state) and state.keeps_history_of(old state)
+  claim result.size == batch.size
+  claim if is_valid(old state) {
+    is_valid(state)
+      and every i in 0..batch.size { is_home(state, pattern.read(batch[i].split), result[i]) }
+  }
+
+  var ids = List<TemplateId>(), shelves: Shelves = Map()
+  for done, line in batch {
+    invariant state.keeps_pins_of(old state)
+      and state.keeps_history_of(old state)
+      and ids.size == done
+    invariant if is_valid(old state) {
+      learning.is_ready(state, shelves)
+        and every i in 0..done { is_home(state, pattern.read(batch[i].split), ids[i]) }
+    }
+
+    ids.push(learning.learn(edit state, edit shelves, pattern.read(line.split)))
+  }
+
+  ids
 }
 
 // Where each id is in the list.

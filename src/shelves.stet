@@ -2,6 +2,8 @@
 // rare. A shelf has a byte for each word of each version of one length, so a line is compared with
 // dozens of versions in one instruction. It's only kept for one batch, so it's never out of step
 // with a change that was refused.
+part proofs/shelves
+
 import xxh
 import ./pattern { InnerAlarms, Pattern, Reading, Slot }
 import ./state { TemplateId }
@@ -38,6 +40,8 @@ fn saved_code_of(slot: Slot, position: Size) -> Code {
 }
 
 pub fn Shelf.new(all: Versions, length: Size) -> Shelf {
+  claim result.mirrors(all, length)
+
   Shelf {
     columns: List.filled(length, List<Code>()),
     patience: all.count_by(it => it.length, length),
@@ -50,6 +54,14 @@ const quick_rows = 10_000
 // The index's candidates for the line, if they're few. Otherwise it brings the shelf up to date,
 // to be asked instead.
 pub fn Shelf.few_candidates(edit self, all: Versions, line: Reading) -> List<VersionId>? {
+  claim every length: Int {
+    if (old self).mirrors(all, length) {
+      @mirrors(all, length) and (result is not none or @has_all(all))
+    }
+  }
+
+  claim if result is some(ids) { versions.are_candidates(all, ids, line) }
+
   if @rows.is_empty() or @rows.size > quick_rows {
     // Searching a shelf costs about as much as trying this many.
     few = 16 + all.count_by(it => it.length, @columns.size) / 64
@@ -65,12 +77,35 @@ pub fn Shelf.few_candidates(edit self, all: Versions, line: Reading) -> List<Ver
 }
 
 fn Shelf.catch_up(edit self, all: Versions) {
-  for id in all.all_with_key(it => it.length, @columns.size).after(@rows.last()?.id).keys() {
+  claim every length: Int {
+    if (old self).mirrors(all, length) { @mirrors(all, length) and @has_all(all) }
+  }
+
+  ids = versions.newer_than(all, @columns.size, @rows.last()?.id)
+  spec before = self
+  for done, id in ids {
+    invariant @columns.size == old @columns.size and @rows.size == old @rows.size + done
+    invariant every at, row in old @rows { @rows[at].id == row.id }
+    invariant every i in 0..done { @rows[old @rows.size + i].id == ids[i] }
+    invariant if (old self).is_true_to(all) { @is_true_to(all) }
+
     @push(id, all.get(id) else panic("the index has just the saved versions"))
   }
+
+  proof catches_up(before, self, all, ids)
 }
 
 fn Shelf.push(edit self, id: VersionId, version: Version) {
+  claim @columns.size == old @columns.size and @rows.size == old @rows.size + 1
+  claim @rows[old @rows.size].id == id and every at, row in old @rows { @rows[at].id == row.id }
+  claim every all: Versions {
+    if (old self).is_true_to(all)
+        and all.row(id) == version
+        and version.pattern.slots.size == @columns.size {
+      @is_true_to(all)
+    }
+  }
+
   shape = version.pattern
   for position, edit column in @columns {
     column.push(saved_code_of(shape.slots[position], position))
@@ -91,13 +126,38 @@ fn alarm_positions(shape: Pattern) -> List<Size> {
 
 // Includes every version that takes the line, oldest first.
 pub fn Shelf.may_take(self, line: Reading) -> List<VersionId> {
+  claim every all: Versions {
+    if @mirrors(all, line.pattern.slots.size) and @has_all(all) {
+      versions.are_candidates(all, result, line)
+    }
+  }
+
   var misses = List.filled(@rows.size, u8(0))
   for position, column in @columns {
+    invariant misses.size == @rows.size
+    invariant every all: Versions {
+      if @mirrors(all, line.pattern.slots.size) {
+        every at, row in @rows { misses[at] == 0 or not versions.covers(all, row.id, line) }
+      }
+    }
+
     mark_misses(edit misses, column, code_of(line.pattern.slots[position], position))
   }
 
   var ids = List<VersionId>()
   for at, row in @rows {
+    invariant if @is_in_order() {
+      ids.is_sorted() and every id in ids {
+        every later in at..@rows.size { id < @rows[later].id }
+      }
+    }
+
+    invariant every earlier in 0..at {
+      ids.has(@rows[earlier].id)
+        or misses[earlier] != 0
+        or not @rows[earlier].may_have_alarms_of(line)
+    }
+
     if misses[at] == 0 and row.may_have_alarms_of(line) { ids.push(row.id) }
   }
 
@@ -112,6 +172,9 @@ fn Row.may_have_alarms_of(self, line: Reading) -> Bool {
 
 simd fn mark_misses(edit misses: [u8], column: [Code], code: Code) {
   require misses.size == column.size
+  claim every at in 0..column.size {
+    if column[at] == code or column[at] == free_blank { misses[at] == (old misses)[at] }
+  }
 
   for at in 0..column.size {
     misses[at] |= if column[at] == code or column[at] == free_blank { 0 } else { 1 }

@@ -153,6 +153,30 @@ pub fn candidates(versions: Versions, line: Reading, most: Int) -> List<VersionI
   ids
 }
 
+// The versions of one length that came after `last`, oldest first.
+pub fn newer_than(versions: Versions, length: Int, last: VersionId?) -> List<VersionId> {
+  claim every later in 0..result.size {
+    every earlier in 0..later { result[earlier] < result[later] }
+  }
+
+  claim every id: VersionId {
+    result.has(id)
+      == (versions.row(id) is some(version)
+        and version.pattern.slots.size == length
+        and not (last is some(known) and id <= known))
+  }
+
+  rows = versions.all_with_key(it => it.length, length)
+  newest = last else return rows.keys()
+  prove every id: VersionId {
+    (prefix(newest).follows(id) or prefix(newest).covers(id)) == (id <= newest)
+  }
+
+  rows.after(prefix(newest)).keys()
+}
+
+fn prefix(id: VersionId) -> store.Prefix<VersionId> { id }
+
 // Whether these include every version that takes the line, oldest first.
 pub spec fn are_candidates(versions: Versions, ids: [VersionId], line: Reading) -> Bool {
   ids.is_sorted() and every id: VersionId {

@@ -86,11 +86,27 @@ proof fn whole_kinds_repeat<T: Exact, K: Exact>(
     }
 
     whole_kinds_repeat(rest, kind, is_chosen, in_few, in_many, times)
-    prove items.count(a => is_chosen(a) and in_many(a))
-      == rest.count(a => is_chosen(a) and in_many(a))
-        + if is_chosen(first) { items.count(b => kind(b) == kind(first) and in_many(b)) } else { 0 }
-    prove items.count(a => is_chosen(a) and in_few(a))
-      == rest.count(a => is_chosen(a) and in_few(a))
-        + if is_chosen(first) { items.count(b => kind(b) == kind(first) and in_few(b)) } else { 0 }
+    one_kind_less(items, first, kind, is_chosen, in_many)
+    one_kind_less(items, first, kind, is_chosen, in_few)
   }
+}
+
+proof fn one_kind_less<T: Exact, K: Exact>(
+  items: [T],
+  first: T,
+  kind: fn(T) -> K,
+  is_chosen: fn(T) -> Bool,
+  is_counted: fn(T) -> Bool,
+) {
+  require every a in items {
+    if kind(a) == kind(first) { is_chosen(a) == is_chosen(first) }
+  }
+
+  claim items.count(a => is_chosen(a) and is_counted(a))
+    == items.filter(a => kind(a) != kind(first)).count(a => is_chosen(a) and is_counted(a))
+      + if is_chosen(first) {
+        items.count(b => kind(b) == kind(first) and is_counted(b))
+      } else {
+        0
+      }
 }
