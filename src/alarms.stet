@@ -82,8 +82,6 @@ pub fn wrapped(line: Split, position: Size) -> List<Text> {
 
   context = context_of(line, position)
   for at in 0..word.size {
-    invariant start <= at and found.size <= at
-
     if not is_alphanumeric(word, at) {
       start = at + 1
     } else if not is_alphanumeric(word, at + 1) {

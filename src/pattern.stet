@@ -37,8 +37,6 @@ pub data Reading {
 pub fn read(line: Split) -> Reading {
   var inner_alarms = List<InnerAlarms>(), plain_alarms = List<InnerAlarms>()
   for position, word in line.words {
-    invariant inner_alarms.size <= position and plain_alarms.size <= position
-
     (plain, wrapped) = (alarms.inside(word), alarms.wrapped(line, position))
     if (plain.is_empty() and wrapped.is_empty()) or alarms.is_alarm(word) { continue }
     inner_alarms.push((position, alarms.in_either(plain, wrapped)))

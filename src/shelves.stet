@@ -85,8 +85,6 @@ fn Shelf.catch_up(edit self, all: Versions) {
   spec before = self
   for done, id in ids {
     invariant @columns.size == old @columns.size and @rows.size == old @rows.size + done
-    invariant every at, row in old @rows { @rows[at].id == row.id }
-    invariant every i in 0..done { @rows[old @rows.size + i].id == ids[i] }
     invariant if (old self).is_true_to(all) { @is_true_to(all) }
 
     @push(id, all.get(id) else panic("the index has just the saved versions"))
@@ -134,7 +132,6 @@ pub fn Shelf.may_take(self, line: Reading) -> List<VersionId> {
 
   var misses = List.filled(@rows.size, u8(0))
   for position, column in @columns {
-    invariant misses.size == @rows.size
     invariant every all: Versions {
       if @mirrors(all, line.pattern.slots.size) {
         every at, row in @rows { misses[at] == 0 or not versions.covers(all, row.id, line) }

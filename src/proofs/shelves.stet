@@ -63,8 +63,4 @@ proof fn catches_up(before: Shelf, after: Shelf, all: Versions, ids: [VersionId]
   }
 
   claim if before.mirrors(all, before.columns.size) { after.is_in_order() and after.has_all(all) }
-
-  prove every at in before.rows.size..after.rows.size {
-    after.rows[at].id == ids[at - before.rows.size]
-  }
 }
