@@ -94,7 +94,9 @@ pub proof fn is_rebuilt_exactly(pattern: Pattern, text: Str) {
 
 // A line can be packed under any template that takes it, and under all that that may grow into.
 pub proof fn covered_lines_pack(template: Pattern, wider: Pattern, line: Split) {
-  claim if template.covers(pattern.read(line).pattern) and wider.covers(template) {
+  claim if (template.covers(pattern.read(line).pattern)
+        or template.covers_plainly(pattern.read(line)))
+      and wider.covers(template) {
     pack(template, line) is not none and pack(wider, line) is not none
   }
 }
