@@ -105,8 +105,12 @@ hasn't the memory for gets a 507 or a 500, so ask for fewer rows.
 
 ## Limits
 A batch may have 1,000 lines and 1 MiB, and a line 64 KiB. The rest were measured on a four-core machine.
-- *Speed.* A million lines with three IDs each took 56 seconds to ship if they were of 100 templates,
-  150 if of 1,000, and 260 if of 10,000.
+- *Speed.* A million lines with three IDs each took 38 seconds to ship if they were of 100 templates,
+  110 if of 1,000, and 190 if of 10,000.
+  - 22,000 lines that each name another file took 1.5 s, in a folder of 68 bytes or of 500.
+  - Lines with no rare word get slower as their templates grow, even if those have been merged. 30,000 of
+    a CSV log with ten short lists of words took 5 s, and 300,000 took 100 s. 5,000 of a message with 40
+    true-or-false settings took 2 s, and 85,000 took 100 s.
 - *Comparing values.* With a million lines in the two periods, it took 4 to 7 seconds while shipping went
   on, whether they were of one template or 10,000. It reads every line, and one that's too large gets
   an error and no rows. Ask again for shorter periods, or for one `template`.
@@ -117,17 +121,21 @@ A batch may have 1,000 lines and 1 MiB, and a line 64 KiB. The rest were measure
     need about 250 MB, and a million of a 680-byte JSON line about 650 MB.
 - *Disk.* No line is ever deleted, so when the disk is full, new batches are refused.
 - *Memory.* Every pattern stays in memory, even after a merge. With `STET_MEMORY` at 256 MB, batches got
-  503 after 77,000 templates of 30 words.
+  503 after 78,000 templates of 30 words.
 - *A batch's CPU time.* One that needs over 10 s gets 422, and has to be sent in smaller parts. Other
-  writers wait meanwhile. That takes many long templates from a tiny vocabulary. With lines drawn at
-  random from 10 words, the fifth full batch got it if they were 30 words long, and the second if 100.
+  writers wait meanwhile. That can still happen with some 100,000 templates of one length that have no
+  rare word. With lines of 100 words drawn at random from 10, where each made its own template, the 100th
+  full batch took 9 s, and the 155th got it. With 30 such words, the 94th took 2 s. With 40 words that were
+  each `1:ok` or `1:err`, the 57th took 3 s.
 - *A batch's size.* One gets 413, and has to be split too, if its rows come to over 64 MiB. Those include
   all the common values of each template that it has a line for. A batch of 1,000 templates, each with
   20 blanks of 36-byte IDs, got it once each blank had 83 values.
-- *A template's old IDs.* With 450,000, listing its lines took 5 s, and so did merging it away. With
-  600,000, merging it away got 413, though others can still be merged into it.
+- *A template's old IDs.* With 5,000 that had 200 lines each, 50 pages of its lines took 3 s. With 450,000,
+  one page took 5 s, and so did merging it away. With 600,000, merging it away got 413, though others can
+  still be merged into it.
 
-Back up `DATA` before an upgrade. This release opens an earlier one's data, but that can't open this one's.
+Stop the server and back up `DATA` before an upgrade. This release opens an earlier one's data, but that
+can't open this one's.
 
 ## What's checked
 **Proved**
@@ -135,10 +143,12 @@ Back up `DATA` before an upgrade. This release opens an earlier one's data, but 
   after any later changes, gives the line's own time and its exact text. No route changes or removes a
   saved line, or any version of a pattern.
 - *Templates.* A line goes to the template whose pattern was the first ever to cover it, or to what
-  that was merged into. So the same line always goes to the same template.
+  that was merged into. So the same line always goes to the same template. That an earlier release's
+  pattern covers just the lines that it did then is only tested.
 - *Alarm words.* A line only widens a template that has the same alarm words in the same places, and the
   wider pattern still has just those. Finding the alarm words in a line, and keeping them out of the
-  blanks that a template already has, are only tested.
+  blanks that a template already has, are only tested. The proof goes by the alarm words that a template
+  is known to have, and one from an earlier release may hold others.
 - *Counts.* Each saved minute, hour and day, and each template's total, is the number of saved lines
   that belong in it.
 - *`/compare`.* `lines_before` and `lines_after` are the number of lines whose timestamps are in each
@@ -186,6 +196,7 @@ Back up `DATA` before an upgrade. This release opens an earlier one's data, but 
 
 **Only tested**
 - Where words begin and end, and which template a line widens or starts if none covers it.
+- Speed. The scripts in test/ time long words, logs with no rare word, and listing after a large merge.
 - A template's text, `first_seen` and `last_seen`, a line's `values`, and which templates `and_covered` takes.
 - Finding the rows for a template's `counts` and `lines` routes, and paging.
 - Common values and their `undercount`.
@@ -198,7 +209,8 @@ src/histories.tests takes the server through random batches, pins, merges and re
 the replies with those that src/model.tests works out from a plain list of what was shipped.
 
 slow/million.stet plants four changes among a million lines, and fails unless `/compare/values` lists just
-those within 30 s, while shipping goes on. It's too slow for `stet test`, so after `stet build`, run:
+those within 30 s, while shipping goes on. slow/merged_lines.stet pages through a million lines of 5,000
+merged templates. They're too slow for `stet test`, so after `stet build`, run each like this:
 
 ```sh
 PROGRAM=tmp/main DATA=$(mktemp -d) PORT=8099 URL=http://127.0.0.1:8099 stet run slow/million.stet
