@@ -6,7 +6,8 @@ clustered.
 
 ## Running it
 Build it with `stet build`. Each role has a list of `name:token` pairs, separated by commas. Use long
-random tokens in place of these.
+random tokens in place of these. The server won't start unless all three roles have tokens, and no token
+has two roles.
 
 ```sh
 export SHIPPER_TOKENS=web:[REDACTED]
