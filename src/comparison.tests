@@ -1,5 +1,6 @@
 import server/scenarios { Reply }
-import ./scenes { compare_at_noon, engineer, noon, ship, traffic, with_server }
+import ./fixtures { repeated }
+import ./scenes { compare_at_noon, engineer, noon, ship, with_server }
 
 with scenarios
 
@@ -28,8 +29,8 @@ fn listed(report: Reply) -> List<Text> {
 
 test "a release shows what appeared, vanished and surged" {
   with_server(() => {
-    _ = ship(traffic([("served page 1", 90), ("cache warm", 5), ("retry 1", 5)]), at: before_noon)
-    _ = ship(traffic([("served page 2", 150), ("odd", 1), ("db timeout", 29), ("retry 2", 20)]))
+    _ = ship(repeated([("served page 1", 90), ("cache warm", 5), ("retry 1", 5)]), at: before_noon)
+    _ = ship(repeated([("served page 2", 150), ("odd", 1), ("db timeout", 29), ("retry 2", 20)]))
     report = compare_at_noon()
     expect report.int_at("lines_before") == 100 and report.int_at("lines_after") == 200
     expect texts(report, "appeared") == ["db timeout", "odd"]
@@ -47,10 +48,10 @@ test "a release shows what appeared, vanished and surged" {
 test "min_count leaves out rare templates, and changes no verdict or share" {
   with_server(() => {
     _ = ship(
-      traffic([("cache is warm", 5), ("retrying job 7", 1), ("user logged in", 94)]),
+      repeated([("cache is warm", 5), ("retrying job 7", 1), ("user logged in", 94)]),
       at: before_noon,
     )
-    _ = ship(traffic([("retrying job 7", 6), ("hello there", 4), ("user logged in", 90)]))
+    _ = ship(repeated([("retrying job 7", 6), ("hello there", 4), ("user logged in", 90)]))
     hello = `{"total":1,"templates":[{"template":4,"text":"hello there","before":0,"after":4}]}`
     cache = `{"total":1,"templates":[{"template":1,"text":"cache is warm","before":5,"after":0}]}`
     retry =
@@ -74,8 +75,8 @@ test "min_count leaves out rare templates, and changes no verdict or share" {
 // In floating point, 0.3 - 0.1 is a little less than 0.4 - 0.2.
 test "of two shares that moved equally, the lower id is listed first" {
   with_server(() => {
-    _ = ship(traffic([("retry 1", 1), ("cache miss", 2), ("served page 1", 7)]), at: before_noon)
-    _ = ship(traffic([("cache miss", 4), ("retry 2", 3), ("served page 2", 3)]))
+    _ = ship(repeated([("retry 1", 1), ("cache miss", 2), ("served page 1", 7)]), at: before_noon)
+    _ = ship(repeated([("cache miss", 4), ("retry 2", 3), ("served page 2", 3)]))
     expect texts(compare_at_noon("&factor=2"), "surged") == ["retry <#>", "cache miss"]
     expect texts(compare_at_noon("&limit=1"), "surged") == ["retry <#>"]
   })
@@ -83,7 +84,7 @@ test "of two shares that moved equally, the lower id is listed first" {
 
 test "doubling everything flags nothing" {
   with_server(() => {
-    usual = traffic([("served page 1", 90), ("cache warm", 9), ("retry 1", 1)])
+    usual = repeated([("served page 1", 90), ("cache warm", 9), ("retry 1", 1)])
     _ = ship(usual, at: before_noon)
     _ = ship(usual + usual)
     report = compare_at_noon("&factor=1.01")
@@ -152,8 +153,8 @@ test "an alarm word that's quoted, colored or curly appears as a template of its
   )
 
   with_server(() => {
-    _ = ship(traffic([(good, 100)]), at: before_noon)
-    _ = ship(traffic([(good, 100), (bad, 5)]))
+    _ = ship(repeated([(good, 100)]), at: before_noon)
+    _ = ship(repeated([(good, 100), (bad, 5)]))
     expect listed(compare_at_noon()) == ["appeared 2: 0 to 5"]
     for id in 201..=205 { expect engineer().get("/lines/{id}").text_at("text") == bad }
   })
@@ -161,8 +162,8 @@ test "an alarm word that's quoted, colored or curly appears as a template of its
 
 test "a word that only ends like an alarm word isn't one" {
   with_server(() => {
-    _ = ship(traffic([("saved the word mirror", 100)]), at: before_noon)
-    _ = ship(traffic([("saved the word mirror", 100), ("saved the word terror", 5)]))
+    _ = ship(repeated([("saved the word mirror", 100)]), at: before_noon)
+    _ = ship(repeated([("saved the word mirror", 100), ("saved the word terror", 5)]))
     expect listed(compare_at_noon()).is_empty()
     expect engineer().get("/templates").int_at("templates.size") == 1
   })
@@ -184,7 +185,7 @@ test "a Docker log that turns from INFO to ERROR shows it" {
 }
 
 fn ship_orders(orders: Int, hits: Int, at: Str = noon) {
-  for texts in traffic([("order was saved", orders), ("cache hit", hits)]).chunks(1_000) {
+  for texts in repeated([("order was saved", orders), ("cache hit", hits)]).chunks(1_000) {
     _ = ship(texts, at)
   }
 }

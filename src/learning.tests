@@ -1,15 +1,7 @@
 import random
+import ./fixtures { learn_all, pattern_of }
 import ./merging
 import ./words
-
-fn learn_all(edit state: State, lines: [Str]) -> List<TemplateId> {
-  var ids = List<TemplateId>(), batch: Shelves = Map()
-  for line in lines {
-    ids.push(learn(edit state, edit batch, pattern.read(words.split(line))))
-  }
-
-  ids
-}
 
 fn texts(state: State) -> List<Text> {
   state.templates.all().values().map(each => each.pattern.text())
@@ -182,10 +174,7 @@ test "a template from before inner alarms keeps the lines that it covers, and ga
 
   save_as_older(edit state, saved)
   expect learn_all(edit state, ["INFO:sent to the bank", "ERROR:sent to the bank"]) == [1, 1]
-  save_as_older(edit state, Pattern {
-    ..pattern.read(words.split("mail was sent")).pattern,
-    inner_alarms: none,
-  })
+  save_as_older(edit state, Pattern { ..pattern_of("mail was sent"), inner_alarms: none })
 
   expect learn_all(edit state, ["mail was sent", "mail was queued"]) == [2, 3]
 }

@@ -1,8 +1,5 @@
 import server/scenarios { power_loss, start }
-import ./learning
-import ./shelves { Shelves }
-import ./pattern
-import ./words
+import ./fixtures { learn_all }
 import ./scenes { compare_at_noon, engineer, maintainer, merge_templates, ship, with_server }
 
 with scenarios
@@ -130,11 +127,8 @@ test "a merge takes in the other templates that it covers only if it's asked to"
 }
 
 test "covered templates are merged a few at a time, oldest first" {
-  var state = State {}, batch: Shelves = Map()
-  for name in ["ann", "bo", "cy", "di", "ed"] {
-    _ = learning.learn(edit state, edit batch, pattern.read(words.split("hi {name}")))
-  }
-
+  var state = State {}
+  _ = learn_all(edit state, ["hi ann", "hi bo", "hi cy", "hi di", "hi ed"])
   merge(edit state, 1, 3)
   expect merge_covered(edit state, 3, limit: 2) == 1 and state.old_ids(3) == [1, 2, 4]
   expect merge_covered(edit state, 3, limit: 2) == 0 and state.old_ids(3) == [1, 2, 4, 5]

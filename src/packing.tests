@@ -1,4 +1,4 @@
-fn pattern_of(line: Str) -> Pattern { pattern.read(words.split(line)).pattern }
+import ./fixtures { pattern_of }
 
 test "only the values and any unusual gaps are saved" {
   took = pattern_of("GET took=12ms")

@@ -1,29 +1,29 @@
-fn of(line: Str) -> Pattern { read(words.split(line)).pattern }
+import ./fixtures { pattern_of }
 
 fn common(a: Str, b: Str) -> Pattern {
-  of(a).widened(of(b)) else panic("the lines differ in length")
+  pattern_of(a).widened(pattern_of(b)) else panic("the lines differ in length")
 }
 
-expect of("GET /cart took=12ms").text() == "GET /cart took=<#>"
+expect pattern_of("GET /cart took=12ms").text() == "GET /cart took=<#>"
 expect common("user ann logged in", "user  bo logged in").text() == "user <*> logged in"
-expect of("disk full").widened(of("disk is full")) is none
+expect pattern_of("disk full").widened(pattern_of("disk is full")) is none
 
 test "a blank for numbers takes no other word" {
-  expect of("retry 1").covers(of("retry 2nd"))
-  expect not of("retry 1").covers(of("retry never"))
+  expect pattern_of("retry 1").covers(pattern_of("retry 2nd"))
+  expect not pattern_of("retry 1").covers(pattern_of("retry never"))
 }
 
 test "a specific pattern has two fixed words for each free blank" {
   expect common("user ann left", "user bo left").is_specific()
   expect not common("connection opened", "connection closed").is_specific()
   expect not common("1 2 3 connection opened", "1 2 3 connection closed").is_specific()
-  expect of("1 2 3").is_specific() and of("").is_specific()
+  expect pattern_of("1 2 3").is_specific() and pattern_of("").is_specific()
 }
 
 test "an alarm word doesn't hide in a blank" {
   good_news = common("payment for order 1 sent", "payment for order 2 queued")
-  expect good_news.covers(of("payment for order 3 held"))
-  expect not good_news.covers(of("payment for order 3 FAILED!"))
+  expect good_news.covers(pattern_of("payment for order 3 held"))
+  expect not good_news.covers(pattern_of("payment for order 3 FAILED!"))
   expect not common("payment for order 1 sent", "payment for order 2 failed").is_specific()
 }
 

@@ -1,15 +1,10 @@
-import time
+import ./fixtures { add_line }
 import ./merging
-import ./words
 
 // Each line comes in a batch of its own, and is stamped that many seconds after 1970.
 fn state_with(sent: [(Int, Str)]) -> State {
   var state = State {}
-  for (second, text) in sent {
-    at = time.Timestamp.of(Moment.from_seconds(second))
-    _ = lines.add(edit state, [lines.Incoming { at, split: words.split(text) }])
-  }
-
+  for (second, text) in sent { add_line(edit state, text, second) }
   state
 }
 

@@ -23,10 +23,6 @@ data SentLine is Json { at: Text, text: Text }
 
 pub const noon = "2027-03-01T12:00:00Z"
 
-pub fn traffic(kinds: [(Str, Int)]) -> List<Str> {
-  kinds.flat_map(((text, count)) => List.filled(count, text))
-}
-
 pub fn batch(texts: [Str], at: Str = noon) -> Text {
   json.object().put("lines", texts.map(text => SentLine { at, text })).finish()
 }

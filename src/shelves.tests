@@ -1,6 +1,6 @@
 import random
 import server/store
-import ./words
+import ./fixtures { reading_of }
 
 const vocabulary: List<Text> = [
   "a",
@@ -17,7 +17,7 @@ const vocabulary: List<Text> = [
 
 fn random_line(edit rng: random.Rng, length: Int) -> Reading {
   drawn = List.filled_by(length, _ => copy vocabulary[rng.below(1 + rng.below(vocabulary.size))])
-  pattern.read(words.split(drawn.join(" ")))
+  reading_of(drawn.join(" "))
 }
 
 test "a shelf never rules out a version that takes a line, or could be widened for it" (seed: u64) {

@@ -1,14 +1,7 @@
 // Each test breaks a rule in `State.rules` on purpose. The routes never do, so nothing else would
 // notice if a rule were weakened.
-import ./lines
+import ./fixtures { add_line }
 import ./merging
-import ./words
-
-fn add_line(edit state: State, text: Str) {
-  _ = lines.add(edit state, [
-    lines.Incoming { at: time.Timestamp.from_nanos(0), split: words.split(text) },
-  ])
-}
 
 // Returns the rule that the edit breaks. Before it, template 1 is pinned, 2 and 3 are not, and
 // 4 has been merged into 3.

@@ -1,6 +1,4 @@
-fn repeated(values: [(Str, Int)]) -> List<Str> {
-  values.flat_map(((value, count)) => List.filled(count, value))
-}
+import ./fixtures { repeated }
 
 // The before lines are from 1970-01-01, and the after lines from the next day.
 fn found(

@@ -1,7 +1,7 @@
 import server/scenarios { Reply, kill, start }
+import ./fixtures { repeated }
 import ./scenes {
-  compare_at_noon, compare_values_at_noon, engineer, merge_templates, noon, ship, traffic,
-  with_server,
+  compare_at_noon, compare_values_at_noon, engineer, merge_templates, noon, ship, with_server,
 }
 
 with scenarios
@@ -10,8 +10,8 @@ fn ship_at(time_of_day: Str, texts: [Str]) {
   for part in texts.chunks(1_000) { _ = ship(part, at: "2027-03-01T{time_of_day}Z") }
 }
 
-fn ship_before(kinds: [(Str, Int)]) { ship_at("11:30:00", traffic(kinds)) }
-fn ship_after(kinds: [(Str, Int)]) { ship_at("12:30:00", traffic(kinds)) }
+fn ship_before(kinds: [(Str, Int)]) { ship_at("11:30:00", repeated(kinds)) }
+fn ship_after(kinds: [(Str, Int)]) { ship_at("12:30:00", repeated(kinds)) }
 
 // Every row of a report that wasn't cut, with its template and blank as in "1.0".
 fn rows(reply: Reply) -> List<Text> {
@@ -133,7 +133,7 @@ test "a merge brings two templates' words into one comparison, which outlasts a 
 
 test "an example is the earliest line in the period, and equal moves go in byte order" {
   with_server(() => {
-    ship_at("11:00:00", traffic([("served by web-1", 20)]))
+    ship_at("11:00:00", repeated([("served by web-1", 20)]))
     for at in ["13:00:00", "12:59:59", "12:00:00", "12:00:00"] { ship_at(at, ["served by web-2"]) }
     ship_after([("served by web-10", 3)])
     expect found("&min_count=3") == [
@@ -198,8 +198,8 @@ fn found_today(options: Str = "") -> List<Text> {
 }
 
 fn ship_both_days(before: [(Str, Int)], after: [(Str, Int)]) {
-  _ = ship(traffic(before), at: yesterday)
-  _ = ship(traffic(after), at: today)
+  _ = ship(repeated(before), at: yesterday)
+  _ = ship(repeated(after), at: today)
 }
 
 test "a line's own date isn't in a total, and uses up none of the limit" {
@@ -266,9 +266,9 @@ fn found_at_midnight(options: Str = "") -> List<Text> {
 
 test "each line has its own date, in a period that crosses midnight" {
   with_server(() => {
-    _ = ship(traffic([("backup of 2027-01-06 done", 30)]), at: "2027-01-06T22:00:00Z")
-    _ = ship(traffic([("backup of 2027-01-06 done", 10)]), at: "2027-01-06T23:59:59Z")
-    _ = ship(traffic([("backup of 2027-01-07 done", 20)]), at: "2027-01-07T00:00:00Z")
+    _ = ship(repeated([("backup of 2027-01-06 done", 30)]), at: "2027-01-06T22:00:00Z")
+    _ = ship(repeated([("backup of 2027-01-06 done", 10)]), at: "2027-01-06T23:59:59Z")
+    _ = ship(repeated([("backup of 2027-01-07 done", 20)]), at: "2027-01-07T00:00:00Z")
     expect found_at_midnight().is_empty() and found_at_midnight("&min_count=1").is_empty()
 
     // One line from a clock that runs fast isn't enough to make today's date new.
@@ -280,8 +280,8 @@ test "each line has its own date, in a period that crosses midnight" {
 
 test "a line's own date is the one in UTC, whatever offset it was shipped with" {
   with_server(() => {
-    _ = ship(traffic([("backup of 2027-01-06 done", 30)]), at: yesterday)
-    _ = ship(traffic([("backup of 2027-01-08 done", 30)]), at: "2027-01-08T01:30:00+13:00")
+    _ = ship(repeated([("backup of 2027-01-06 done", 30)]), at: yesterday)
+    _ = ship(repeated([("backup of 2027-01-08 done", 30)]), at: "2027-01-08T01:30:00+13:00")
     expect found_today() == ["1.0 2027-01-08 appeared, 0/30 to 30/30, line 31"]
   })
 }

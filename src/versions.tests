@@ -1,5 +1,5 @@
 import random
-import ./words
+import ./fixtures { reading_of }
 
 // A line's cost is in the versions that it's tried against, so this counts those and needs no
 // clock.
@@ -8,7 +8,7 @@ test "a line isn't tried against others for having most of a word in common" (se
   (before, after) =
     ("a".repeat(rng.below(1 << rng.below(16))), "z".repeat(rng.below(1 << rng.below(16))))
   for id in 1..=10 {
-    line = pattern.read(words.split("deleted {before}{Char(u8('b' + id))}{after}"))
+    line = reading_of("deleted {before}{Char(u8('b' + id))}{after}")
     expect candidates(versions, line, most: 0)?.size == 0
     versions.insert(id, Version { template: id, pattern: line.pattern, is_older: false })
     expect candidates(versions, line, most: 1) == [id]
