@@ -1,6 +1,6 @@
 import server/scenarios { Reply }
 import ./fixtures { repeated }
-import ./scenes { compare_at_noon, engineer, noon, ship, with_server }
+import ./scenes { compare_at_noon, engineer, listed, ship, ship_all, with_server }
 
 with scenarios
 
@@ -9,22 +9,6 @@ const before_noon = "2027-03-01T11:59:59.999Z"
 fn texts(report: Reply, list: Str) -> List<Text> {
   size = report.int_at("{list}.templates.size")
   List.filled_by(size, i => report.text_at("{list}.templates.{i}.text"))
-}
-
-// Every row of a report whose lists aren't cut.
-fn listed(report: Reply) -> List<Text> {
-  var rows = List<Text>()
-  for list in ["appeared", "vanished", "surged", "fell"] {
-    size = report.int_at("{list}.templates.size")
-    expect report.int_at("{list}.total") == size
-    for i in 0..size {
-      row = "{list}.templates.{i}"
-      (before, after) = (report.int_at("{row}.before"), report.int_at("{row}.after"))
-      rows.push("{list} {report.int_at("{row}.template")}: {before} to {after}")
-    }
-  }
-
-  rows
 }
 
 test "a release shows what appeared, vanished and surged" {
@@ -58,14 +42,16 @@ test "min_count leaves out rare templates, and changes no verdict or share" {
       `{"total":1,"templates":[{"template":2,"text":"retrying job <#>","before":1,"after":6}]}`
     nothing = `{"total":0,"templates":[]}`
     for (options, lists) in [
-      ("", [hello, cache, retry]),
-      ("&min_count=5", [nothing, cache, retry]),
-      ("&min_count=6", [nothing, nothing, retry]),
-      ("&min_count=7", [nothing, nothing, nothing]),
+      ("", [hello, cache, retry, nothing]),
+      ("&min_count=5", [nothing, cache, retry, nothing]),
+      ("&min_count=6", [nothing, nothing, retry, nothing]),
+      ("&min_count=7", [nothing, nothing, nothing, nothing]),
     ] {
       report = compare_at_noon(options)
       expect report.int_at("lines_before") == 100 and report.int_at("lines_after") == 100
-      for i, list in ["appeared", "vanished", "surged"] { expect report.json_at(list) == lists[i] }
+      for i, list in ["appeared", "vanished", "surged", "fell"] {
+        expect report.json_at(list) == lists[i]
+      }
     }
 
     expect compare_at_noon("&min_count=0").status() == 400
@@ -184,19 +170,17 @@ test "a Docker log that turns from INFO to ERROR shows it" {
   })
 }
 
-fn ship_orders(orders: Int, hits: Int, at: Str = noon) {
-  for texts in repeated([("order was saved", orders), ("cache hit", hits)]).chunks(1_000) {
-    _ = ship(texts, at)
-  }
+fn orders_and_hits(orders: Int, hits: Int) -> List<Str> {
+  repeated([("order was saved", orders), ("cache hit", hits)])
 }
 
 test "one late line doesn't hide a message that has stopped" {
   with_server(() => {
-    ship_orders(3_000, 7_000, at: before_noon)
-    ship_orders(0, 7_000)
+    ship_all(orders_and_hits(3_000, 7_000), at: before_noon)
+    ship_all(orders_and_hits(0, 7_000))
     expect listed(compare_at_noon()) == ["vanished 1: 3000 to 0"]
 
-    ship_orders(1, 0)
+    ship_all(orders_and_hits(1, 0))
     expect compare_at_noon().json_at("fell")
       == `{"total":1,"templates":[{"template":1,"text":"order was saved","before":3000,"after":1}]}`
     expect listed(compare_at_noon()) == ["fell 1: 3000 to 1"]
@@ -208,8 +192,8 @@ test "one late line doesn't hide a message that has stopped" {
 test "a share has to shrink by the whole factor to have fallen" {
   (orders, hits, fell) = each((20, 80, true), (21, 79, false), (20, 30, false), (80, 120, false))
   with_server(() => {
-    ship_orders(40, 60, at: before_noon)
-    ship_orders(orders, hits)
+    ship_all(orders_and_hits(40, 60), at: before_noon)
+    ship_all(orders_and_hits(orders, hits))
     expected: List<Text> = if fell { ["fell 1: 40 to 20"] } else { [] }
     expect listed(compare_at_noon()) == expected
     expect listed(compare_at_noon("&factor=3")).is_empty()

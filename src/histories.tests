@@ -7,7 +7,9 @@ import ./model {
   LineView, Message, Minutes, Model, Report, Shipped, TemplateView, ValueQuery, ValueReport,
   date_of, expect_fair, nanos_in_minute, timestamp,
 }
-import ./scenes { engineer, maintainer, shipper, with_server }
+import ./scenes {
+  Window, compare_between, compare_values_between, engineer, maintainer, shipper, with_server,
+}
 
 with scenarios
 
@@ -202,18 +204,16 @@ fn check_series(model: Model, edit rng: random.Rng, id: Int) {
   }
 }
 
-fn both_periods(before: Minutes, after: Minutes) -> Text {
-  first = "before_from={timestamp(before.from)}&before_to={timestamp(before.to)}"
-  second = "after_from={timestamp(after.from)}&after_to={timestamp(after.to)}"
-  "{first}&{second}"
+fn window(period: Minutes) -> Window {
+  (timestamp(period.from).text(), timestamp(period.to).text())
 }
 
 fn compare(before: Minutes, after: Minutes, options: Str) -> Report {
-  get<Report>("/compare?{both_periods(before, after)}&{options}")
+  json.decode<Report>(compare_between(window(before), window(after), "&{options}").body)
 }
 
 fn compare_values(before: Minutes, after: Minutes, options: Str) -> ValueReport {
-  get<ValueReport>("/compare/values?{both_periods(before, after)}&{options}")
+  json.decode<ValueReport>(compare_values_between(window(before), window(after), "&{options}").body)
 }
 
 fn factor_of(percent: Int) -> Text { "{percent / 100}.{(percent % 100).zero_pad(2)}" }
@@ -282,8 +282,9 @@ test "doubling everything flags nothing, whatever happens in between" (seed: u64
     (before, after) = (Minutes { from: 5_000, to: 6_000 }, Minutes { from: 6_000, to: 7_000 })
     report = compare(before, after, "factor=1.01")
     expect report.lines_before == usual.size and report.lines_after == 2 * usual.size
-    expect report.appeared.total + report.vanished.total + report.surged.total == 0
-    expect report.fell.total == 0 and compare(after, before, "factor=1.01").fell.total == 0
+    for it in [report, compare(after, before, "factor=1.01")] {
+      expect it.appeared.total + it.vanished.total + it.surged.total + it.fell.total == 0
+    }
   })
 }
 

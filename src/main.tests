@@ -4,16 +4,13 @@ import server/access_test { Customer }
 import server/request_search
 import server/scenarios { Reply, TestClient, anonymous }
 import ./scenes {
-  batch, compare_at_noon, compare_values_at_noon, engineer, maintainer, merge_templates, ship,
-  shipper, token_settings, with_server,
+  batch, both_periods, compare_at_noon, compare_values_at_noon, engineer, maintainer,
+  merge_templates, ship, shipper, token_settings, with_server,
 }
 
 with scenarios
 
 const hour = "from=2027-03-01T12:00:00Z&to=2027-03-01T13:00:00Z"
-
-const both_hours = "before_from=2027-03-01T11:00:00Z&before_to=2027-03-01T12:00:00Z"
-  + "&after_from=2027-03-01T12:00:00Z&after_to=2027-03-01T13:00:00Z"
 
 // The status that a stranger, a shipper, an engineer and a maintainer each get.
 fn statuses(method: Str, path: Str, body: Str = "") -> List<Int> {
@@ -32,8 +29,8 @@ test "each role can do just its own job" {
       "/templates/1/values",
       "/templates/1/lines",
       "/templates/1/counts?{hour}",
-      "/compare?{both_hours}",
-      "/compare/values?{both_hours}",
+      "/compare?{both_periods()}",
+      "/compare/values?{both_periods()}",
     ]
 
     for path in reads { expect statuses("GET", path) == [401, 403, 200, 200] }
@@ -176,8 +173,8 @@ fn set_up_team(_name: Str) -> Customer {
   _ = ship(["link up", "link down", "user ann logged in", "user bo logged in", "disk failed"])
   _ = maintainer().put("/templates/3/pin", "")
   _ = merge_templates(1, 2)
-  _ = engineer().get("/compare?{both_hours}")
-  _ = engineer().get("/compare/values?{both_hours}&min_count=1&template=1")
+  _ = engineer().get("/compare?{both_periods()}")
+  _ = engineer().get("/compare/values?{both_periods()}&min_count=1&template=1")
   _ = engineer().get("/templates/1/counts?{hour}")
   Customer { people: [maintainer(), engineer(), shipper()] }
 }

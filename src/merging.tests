@@ -1,6 +1,8 @@
 import server/scenarios { power_loss, start }
 import ./fixtures { learn_all }
-import ./scenes { compare_at_noon, engineer, maintainer, merge_templates, ship, with_server }
+import ./scenes {
+  compare_at_noon, engineer, listed, maintainer, merge_templates, ship, with_server,
+}
 
 with scenarios
 
@@ -32,8 +34,7 @@ test "a chain of merges keeps every count, id, value and line" {
       expect days.int_at("counts.0.count") == 4
     }
 
-    report = compare_at_noon()
-    expect report.int_at("appeared.total") == 0 and report.int_at("vanished.total") == 0
+    expect listed(compare_at_noon()).is_empty()
     expect ship(["link failed"]).int_at("lines.0.template") == 3
   })
 }

@@ -33,16 +33,53 @@ pub fn ship(texts: [Str], at: Str = noon) -> Reply {
   reply
 }
 
-// Compares the hour before noon with the hour after.
-pub fn compare_at_noon(options: Str = "") -> Reply { get_at_noon("/compare", options) }
-
-pub fn compare_values_at_noon(options: Str = "") -> Reply {
-  get_at_noon("/compare/values", options)
+// Ships any number of lines, in full batches.
+pub fn ship_all(texts: [Str], at: Str = noon) {
+  for some_texts in texts.chunks(1_000) { _ = ship(some_texts, at) }
 }
 
-fn get_at_noon(path: Str, options: Str) -> Reply {
-  before = "before_from=2027-03-01T11:00:00Z&before_to={noon}"
-  engineer().get("{path}?{before}&after_from={noon}&after_to=2027-03-01T13:00:00Z{options}")
+// A period's start and its end.
+pub type Window = (Text, Text)
+
+pub const hour_to_noon: Window = ("2027-03-01T11:00:00Z", noon)
+pub const hour_from_noon: Window = (noon, "2027-03-01T13:00:00Z")
+
+// The query that both reports need.
+pub fn both_periods(before: Window = hour_to_noon, after: Window = hour_from_noon) -> Text {
+  "before_from={before.0}&before_to={before.1}&after_from={after.0}&after_to={after.1}"
+}
+
+// Each of the `options` starts with "&".
+pub fn compare_between(before: Window, after: Window, options: Str = "") -> Reply {
+  engineer().get("/compare?{both_periods(before, after)}{options}")
+}
+
+pub fn compare_values_between(before: Window, after: Window, options: Str = "") -> Reply {
+  engineer().get("/compare/values?{both_periods(before, after)}{options}")
+}
+
+pub fn compare_at_noon(options: Str = "") -> Reply {
+  compare_between(hour_to_noon, hour_from_noon, options)
+}
+
+pub fn compare_values_at_noon(options: Str = "") -> Reply {
+  compare_values_between(hour_to_noon, hour_from_noon, options)
+}
+
+// Every row in all four lists of a reply from `/compare`, none of which may be cut.
+pub fn listed(report: Reply) -> List<Text> {
+  var rows = List<Text>()
+  for list in ["appeared", "vanished", "surged", "fell"] {
+    size = report.int_at("{list}.templates.size")
+    expect report.int_at("{list}.total") == size
+    for i in 0..size {
+      row = "{list}.templates.{i}"
+      (before, after) = (report.int_at("{row}.before"), report.int_at("{row}.after"))
+      rows.push("{list} {report.int_at("{row}.template")}: {before} to {after}")
+    }
+  }
+
+  rows
 }
 
 pub fn merge_templates(source: Int, target: Int) -> Reply {

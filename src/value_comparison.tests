@@ -1,17 +1,17 @@
 import server/scenarios { Reply, kill, start }
 import ./fixtures { repeated }
 import ./scenes {
-  compare_at_noon, compare_values_at_noon, engineer, merge_templates, noon, ship, with_server,
+  Window, compare_at_noon, compare_values_at_noon, compare_values_between, engineer, hour_from_noon,
+  hour_to_noon, listed, merge_templates, noon, ship, ship_all, with_server,
 }
 
 with scenarios
 
-fn ship_at(time_of_day: Str, texts: [Str]) {
-  for part in texts.chunks(1_000) { _ = ship(part, at: "2027-03-01T{time_of_day}Z") }
-}
+const half_past_eleven = "2027-03-01T11:30:00Z"
+const half_past_twelve = "2027-03-01T12:30:00Z"
 
-fn ship_before(kinds: [(Str, Int)]) { ship_at("11:30:00", repeated(kinds)) }
-fn ship_after(kinds: [(Str, Int)]) { ship_at("12:30:00", repeated(kinds)) }
+fn ship_before(kinds: [(Str, Int)]) { ship_all(repeated(kinds), at: half_past_eleven) }
+fn ship_after(kinds: [(Str, Int)]) { ship_all(repeated(kinds), at: half_past_twelve) }
 
 // Every row of a report that wasn't cut, with its template and blank as in "1.0".
 fn rows(reply: Reply) -> List<Text> {
@@ -38,10 +38,7 @@ test "a status that surges inside a blank is reported" {
   with_server(() => {
     ship_before([("GET /cart status 200", 98), ("GET /cart status 500", 2)])
     ship_after([("GET /cart status 200", 140), ("GET /cart status 500", 60)])
-    for list in ["appeared", "vanished", "surged"] {
-      expect compare_at_noon().int_at("{list}.total") == 0
-    }
-
+    expect listed(compare_at_noon()).is_empty()
     expect compare_values_at_noon().body
       == `{"appeared":{"total":0,"values":[]},"vanished":{"total":0,"values":[]},`
         + `"surged":{"total":1,"values":[{"template":1,"text":"GET /cart status <#>","blank":0,`
@@ -62,8 +59,7 @@ test "a word that was fixed when its line arrived counts as a value" {
     }
 
     expect found("&min_percent=51").is_empty() and found("&min_count=21").is_empty()
-    swapped = "before_from={noon}&before_to=2027-03-01T13:00:00Z&after_from=2027-03-01T11:00:00Z&after_to={noon}"
-    expect rows(engineer().get("/compare/values?{swapped}")) == [
+    expect rows(compare_values_between(hour_from_noon, hour_to_noon)) == [
       "1.0 exhausted vanished, 20/40 to 0/40, line 61",
       "1.0 ready surged, 20/40 to 40/40, line 1",
     ]
@@ -74,25 +70,21 @@ test "a value is judged against its own template, and only if that's in both per
   with_server(() => {
     ship_before([("served by web-1", 30), ("served by web-2", 10), ("cache is warm", 360)])
     ship_after([("served by web-1", 300), ("served by web-2", 100), ("query failed on db-3", 50)])
-    templates = compare_at_noon()
-    for i, list in ["surged", "vanished", "appeared"] {
-      expect templates.int_at("{list}.total") == 1
-        and templates.int_at("{list}.templates.0.template") == i + 1
-    }
-
+    expect listed(compare_at_noon())
+      == ["appeared 3: 0 to 50", "vanished 2: 360 to 0", "surged 1: 40 to 400"]
     for options in ["", "&min_count=1", "&template=3"] { expect found(options).is_empty() }
   })
 }
 
-fn ship_jobs(time_of_day: Str, from: Int, to: Int) {
+fn ship_jobs(at: Str, from: Int, to: Int) {
   jobs = List.filled_by(to - from, i => "job id-{from + i} ran on web-1")
-  ship_at(time_of_day, jobs.map(job => job[..]))
+  ship_all(jobs.map(job => job[..]), at)
 }
 
 test "counts are exact among thousands of ids, which aren't listed themselves" {
   with_server(() => {
-    ship_jobs("11:30:00", 0, 3_000)
-    ship_jobs("12:30:00", 3_000, 5_970)
+    ship_jobs(half_past_eleven, 0, 3_000)
+    ship_jobs(half_past_twelve, 3_000, 5_970)
     ship_after([("job id-7 ran on web-2", 30)])
     for options in ["", "&min_count=1"] {
       expect found(options) == [
@@ -133,8 +125,11 @@ test "a merge brings two templates' words into one comparison, which outlasts a 
 
 test "an example is the earliest line in the period, and equal moves go in byte order" {
   with_server(() => {
-    ship_at("11:00:00", repeated([("served by web-1", 20)]))
-    for at in ["13:00:00", "12:59:59", "12:00:00", "12:00:00"] { ship_at(at, ["served by web-2"]) }
+    ship_all(repeated([("served by web-1", 20)]), at: "2027-03-01T11:00:00Z")
+    for time_of_day in ["13:00:00", "12:59:59", "12:00:00", "12:00:00"] {
+      _ = ship(["served by web-2"], at: "2027-03-01T{time_of_day}Z")
+    }
+
     ship_after([("served by web-10", 3)])
     expect found("&min_count=3") == [
       "1.0 web-10 appeared, 0/20 to 3/6, line 25",
@@ -175,8 +170,8 @@ test "an empty store lists nothing, and a bad query gets 400 before an unknown t
         expect compare_values_at_noon("&{bad}{template}").status() == 400
       }
 
-      ragged = "before_from=2027-03-01T11:00:30Z&before_to={noon}&after_from={noon}&after_to=2027-03-01T13:00:00Z"
-      expect engineer().get("/compare/values?{ragged}{template}").status() == 400
+      ragged: Window = ("2027-03-01T11:00:30Z", noon)
+      expect compare_values_between(ragged, hour_from_noon, template).status() == 400
     }
 
     expect compare_values_at_noon("&template=first").status() == 400
@@ -185,16 +180,11 @@ test "an empty store lists nothing, and a bad query gets 400 before an unknown t
 
 const yesterday = "2027-01-06T12:30:00Z"
 const today = "2027-01-07T12:30:00Z"
-const yesterdays_hour = ("2027-01-06T12:00:00Z", "2027-01-06T13:00:00Z")
-const todays_hour = ("2027-01-07T12:00:00Z", "2027-01-07T13:00:00Z")
-
-fn found_between(before: (Str, Str), after: (Str, Str), options: Str = "") -> List<Text> {
-  both = "before_from={before.0}&before_to={before.1}&after_from={after.0}&after_to={after.1}"
-  rows(engineer().get("/compare/values?{both}{options}"))
-}
+const yesterdays_hour: Window = ("2027-01-06T12:00:00Z", "2027-01-06T13:00:00Z")
+const todays_hour: Window = ("2027-01-07T12:00:00Z", "2027-01-07T13:00:00Z")
 
 fn found_today(options: Str = "") -> List<Text> {
-  found_between(yesterdays_hour, todays_hour, options)
+  rows(compare_values_between(yesterdays_hour, todays_hour, options))
 }
 
 fn ship_both_days(before: [(Str, Int)], after: [(Str, Int)]) {
@@ -225,7 +215,7 @@ test "a line's own date with slashes gives no row, but is still one of its value
     ship_both_days([("2027/01/06 cache is warm", 30)], [("2027/01/07 cache is warm", 30)])
     for options in ["", "&min_count=1"] {
       expect found_today(options).is_empty()
-      expect found_between(todays_hour, yesterdays_hour, options).is_empty()
+      expect rows(compare_values_between(todays_hour, yesterdays_hour, options)).is_empty()
     }
 
     expect engineer().get("/templates/1/values").json_at("blanks.0.common")
@@ -260,8 +250,9 @@ test "lines that have their own date still count in their template's total" {
 }
 
 fn found_at_midnight(options: Str = "") -> List<Text> {
-  eleven = "2027-01-06T23:00:00Z"
-  found_between(("2027-01-06T22:00:00Z", eleven), (eleven, "2027-01-07T01:00:00Z"), options)
+  before: Window = ("2027-01-06T22:00:00Z", "2027-01-06T23:00:00Z")
+  after: Window = ("2027-01-06T23:00:00Z", "2027-01-07T01:00:00Z")
+  rows(compare_values_between(before, after, options))
 }
 
 test "each line has its own date, in a period that crosses midnight" {
