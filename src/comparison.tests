@@ -199,3 +199,15 @@ test "a share has to shrink by the whole factor to have fallen" {
     expect listed(compare_at_noon("&factor=3")).is_empty()
   })
 }
+
+test "a flood of the commonest message doesn't surge, but the others fall with the same counts" {
+  with_server(() => {
+    others = repeated([("cache hit", 10), ("user signed in today", 30)])
+    ship_all(repeated([("query failed again", 60)]) + others, at: before_noon)
+    ship_all(repeated([("query failed again", 960)]) + others)
+    expect listed(compare_at_noon()) == ["fell 3: 30 to 30", "fell 2: 10 to 10"]
+
+    cut = compare_at_noon("&limit=1")
+    expect texts(cut, "fell") == ["user signed in today"] and cut.int_at("fell.total") == 2
+  })
+}

@@ -1,5 +1,7 @@
-import server/scenarios { anonymous, power_loss, start }
-import ./scenes { batch, engineer, maintainer, merge_templates, ship, shipper, with_server }
+import server/scenarios { kill, power_loss, start }
+import ./scenes {
+  batch, engineer, merge_templates, other_shipper, ship, shipper, templates_for, with_server,
+}
 
 with scenarios
 
@@ -9,6 +11,24 @@ test "lines are numbered in the order that they arrive, even after a power failu
     power_loss()
     start([])
     expect ship(["three"]).int_at("lines.0.id") == 3
+  })
+}
+
+test "each shipper has its own idempotency keys, which outlast a restart" {
+  with_server(() => {
+    first = shipper().with_header("idempotency-key", "batch-1")
+    second = other_shipper().with_header("idempotency-key", "batch-1")
+    expect first.post("/lines", batch(["tick"])).int_at("lines.0.id") == 1
+    expect second.post("/lines", batch(["tick"])).int_at("lines.0.id") == 2
+    reused = first.post("/lines", batch(["tock"]))
+    expect reused.status() == 409 and reused.text_at("error") == "key_reused"
+
+    kill()
+    start([])
+    retry = first.post("/lines", batch(["tick"]))
+    expect retry.status() == 201 and retry.int_at("lines.0.id") == 1
+    templates = engineer().get("/templates")
+    expect templates.int_at("templates.size") == 1 and templates.int_at("templates.0.count") == 2
   })
 }
 
@@ -53,6 +73,15 @@ test "a line comes back exactly, even after its template has widened" {
     expect engineer().get("/lines/1").json_at("values") == `["ann","€5"]`
     expect engineer().get("/lines/1").text_at("at") == "2027-03-01T12:00:00.123456789Z"
     expect engineer().get("/lines/4").status() == 404
+  })
+}
+
+test "text without spaces is one word" {
+  with_server(() => {
+    expect templates_for(["订单1已保存", "磁盘2已满", "连接已关闭"]) == [1, 1, 2]
+    expect engineer().get("/templates/1").text_at("text") == "<#>"
+    line = engineer().get("/lines/2")
+    expect line.text_at("text") == "磁盘2已满" and line.json_at("values") == `["磁盘2已满"]`
   })
 }
 

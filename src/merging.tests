@@ -1,7 +1,7 @@
 import server/scenarios { power_loss, start }
 import ./fixtures { learn_all }
 import ./scenes {
-  compare_at_noon, engineer, listed, maintainer, merge_templates, ship, with_server,
+  compare_at_noon, engineer, listed, maintainer, merge_templates, ship, templates_for, with_server,
 }
 
 with scenarios
@@ -51,6 +51,32 @@ test "a merge never changes a pinned template" {
     expect maintainer().put("/templates/2/pin", "").int_at("id") == 3
     _ = maintainer().delete("/templates/1/pin")
     expect merge_templates(1, 3).int_at("count") == 3
+  })
+}
+
+test "a quoted alarm word stays out of a pinned template, even if a merge is asked for" {
+  with_server(() => {
+    expect templates_for(["Job state changed to 'done'.", "Job state changed to 'queued'."])
+      == [1, 1]
+    expect maintainer().put("/templates/1/pin", "").status() == 200
+    expect templates_for(["Job state changed to 'failed'.", "Job state changed to 'running'."])
+      == [2, 1]
+
+    refused = merge_templates(2, 1)
+    expect refused.status() == 409 and refused.text_at("error") == "pinned"
+    expect [1, 2].map(id => engineer().get("/templates/{id}").int_at("count")) == [3, 1]
+  })
+}
+
+test "a merge of different inner alarms takes any of those, but no whole one, and never widens" {
+  with_server(() => {
+    expect templates_for(["mail relay said status:ok", "mail relay said status:failed"]) == [1, 2]
+    expect merge_templates(2, 1).text_at("text") == "mail relay said <*>"
+    expect templates_for([`mail relay said x\tpanic`]) == [1]
+    expect templates_for(["mail relay said panic", "mail server said status:ok"]) == [3, 4]
+
+    merged = engineer().get("/templates/1")
+    expect merged.text_at("text") == "mail relay said <*>" and merged.int_at("count") == 3
   })
 }
 

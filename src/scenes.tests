@@ -4,7 +4,7 @@ import server/scenarios { Reply, TestClient, as_user }
 import ./main
 
 pub const token_settings: List<Str> = [
-  "SHIPPER_TOKENS=shipper:shipper-token-for-tests",
+  "SHIPPER_TOKENS=shipper:shipper-token-for-tests,relay:relay-token-for-tests",
   "ENGINEER_TOKENS=engineer:engineer-token-for-tests",
   "MAINTAINER_TOKENS=maintainer:maintainer-token-for-tests",
 ]
@@ -16,6 +16,7 @@ fn client(name: Str) -> TestClient {
 }
 
 pub fn shipper() -> TestClient { client("shipper") }
+pub fn other_shipper() -> TestClient { client("relay") }
 pub fn engineer() -> TestClient { client("engineer") }
 pub fn maintainer() -> TestClient { client("maintainer") }
 
@@ -31,6 +32,12 @@ pub fn ship(texts: [Str], at: Str = noon) -> Reply {
   reply = shipper().post("/lines", batch(texts, at))
   expect reply.status() == 201
   reply
+}
+
+// Ships one batch, and returns each line's template.
+pub fn templates_for(texts: [Str]) -> List<Int> {
+  reply = ship(texts)
+  List.filled_by(texts.size, i => reply.int_at("lines.{i}.template"))
 }
 
 // Ships any number of lines, in full batches.

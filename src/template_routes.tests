@@ -1,5 +1,5 @@
 import server/scenarios { power_loss, start }
-import ./scenes { engineer, maintainer, merge_templates, ship, with_server }
+import ./scenes { engineer, maintainer, merge_templates, ship, templates_for, with_server }
 
 with scenarios
 
@@ -168,5 +168,18 @@ test "a template widens again once its pin is taken off" {
     _ = maintainer().put("/templates/1/pin", "")
     expect maintainer().delete("/templates/1/pin").json_at("pinned") == "false"
     expect ship(["user bo logged in"]).int_at("lines.0.template") == 1
+  })
+}
+
+test "each spelling of can't has its own template as a whole word, but not as a part of one" {
+  with_server(() => {
+    expect templates_for([
+      "the mail worker can't reach the relay",
+      "the mail worker can’t reach the relay",
+      "the mail worker can reach the relay",
+    ]) == [1, 2, 3]
+
+    expect templates_for(["relay said db:can't today", "relay said api:can’t today"]) == [4, 4]
+    expect engineer().get("/templates/4").text_at("text") == "relay said <*:can't> today"
   })
 }

@@ -66,6 +66,18 @@ test "a word that was fixed when its line arrived counts as a value" {
   })
 }
 
+test "an error that's no alarm word hides from /compare, but appears as a value" {
+  with_server(() => {
+    ship_before([("the worker raised nothing", 40)])
+    ship_after([("the worker raised nothing", 20), ("the worker raised TimeoutError", 20)])
+    templates = engineer().get("/templates")
+    expect templates.int_at("templates.size") == 1
+    expect templates.text_at("templates.0.text") == "the worker raised <*>"
+    expect listed(compare_at_noon()).is_empty()
+    expect found() == ["1.0 TimeoutError appeared, 0/40 to 20/40, line 61"]
+  })
+}
+
 test "a value is judged against its own template, and only if that's in both periods" {
   with_server(() => {
     ship_before([("served by web-1", 30), ("served by web-2", 10), ("cache is warm", 360)])
