@@ -4,7 +4,9 @@ import json { Json }
 import random
 import tasks
 import web
-import /test/driver { client, engineer_token, random_words, ship, shipper_token, start, stop }
+import /test/driver {
+  client, engineer_token, hour_and_next, in_hour, random_words, ship, start, stop,
+}
 
 data Change is Json { value: Text, before: Int, after: Int }
 data Changes is Json { values: List<Change> }
@@ -34,18 +36,15 @@ fn batch(kinds: [Text], edit rng: random.Rng, number: Int, is_after: Bool) -> Li
 
 // Returns the report, and when it came.
 fn compare(engineer: web.Client) -> (Report, MonotonicTime) {
-  reply = engineer.request(
-    "/compare/values?before_from=2027-03-01T11:00:00Z&before_to=2027-03-01T12:00:00Z&after_from=2027-03-01T12:00:00Z&after_to=2027-03-01T13:00:00Z",
-    web.Request { timeout: 30s },
-  )
+  reply = engineer.request(hour_and_next("/compare/values", 11), web.Request { timeout: 30s })
 
   (json.decode<Report>(reply.body), Clock.monotonic())
 }
 
 // Returns when each batch was saved.
-fn keep_shipping(shipper: web.Client, texts: [Text]) -> List<MonotonicTime> {
+fn keep_shipping(texts: [Text]) -> List<MonotonicTime> {
   List.filled_by(150, _ => {
-    _ = ship(shipper, 13, texts)
+    _ = ship(in_hour(13, texts))
     Clock.monotonic()
   })
 }
@@ -55,20 +54,19 @@ fn shown(list: Changes) -> List<Text> {
 }
 
 fn main() {
-  (shipper, engineer) = (client(shipper_token), client(engineer_token))
+  engineer = client(engineer_token)
   server = start()
   var rng = random.new(1)
   kinds = List.filled_by(96, _ => random_words(edit rng, 8))
   for hour in [11, 12] {
     for number in 0..500 {
-      _ = ship(shipper, hour, batch(kinds, edit rng, number, hour == 12))
+      _ = ship(in_hour(hour, batch(kinds, edit rng, number, hour == 12)))
     }
   }
 
   later = batch(kinds, edit rng, 0, is_after: true)
   began = Clock.monotonic()
-  ((report, answered), saved) =
-    tasks.all(() => compare(engineer), () => keep_shipping(shipper, later))
+  ((report, answered), saved) = tasks.all(() => compare(engineer), () => keep_shipping(later))
   meanwhile = saved.count(at => at < answered)
   if meanwhile < 5 { panic("shipping waited for the report") }
   if shown(report.appeared) != ["exhausted: 0 to 6250"]

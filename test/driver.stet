@@ -9,7 +9,6 @@ pub data NewLine is Json { at: Text, text: Text }
 data Batch is Json { lines: List<NewLine> }
 pub data Receipt is Json { id: Int, template: Int }
 data Receipts is Json { lines: List<Receipt> }
-data Page is Json { lines: List<Receipt>, next: Int? }
 data Merged is Json { text: Text, covered_left: Int }
 
 pub const shipper_token: Literal = "shipper-token-for-the-script"
@@ -49,32 +48,39 @@ pub fn client(token: Str) -> web.Client {
   web.Client { site: web.site(url), auth: web.bearer_from_secret(token, url) }
 }
 
-// Returns the id and the text of the batch's last line.
-pub fn ship(shipper: web.Client, hour: Int, texts: [Text]) -> (Int, Text) {
-  receipts = send(shipper, texts.map(text => NewLine { at: "2027-03-01T{hour}:30:00Z", text }))
-  (receipts[texts.size - 1].id, texts[texts.size - 1])
+// The texts as lines from half past that hour.
+pub fn in_hour(hour: Int, texts: [Text]) -> List<NewLine> {
+  texts.map(text => NewLine { at: "2027-03-01T{hour}:30:00Z", text })
 }
 
-pub fn send(shipper: web.Client, lines: List<NewLine>) -> List<Receipt> {
-  shipper.post_json<Receipts>("/lines", json.encode(Batch { lines })).lines
-}
-
-// Ships these in full batches, and gives up once that has taken too long. Returns each line's
-// template.
-pub fn ship_within(limit: Duration, texts: [Text]) -> List<Int> {
+// Ships any number of lines, in full batches. With a limit, it gives up once it has taken longer
+// than that, and otherwise prints how long it took.
+pub fn ship(lines: [NewLine], within: Duration? = none) -> List<Receipt> {
   (shipper, began) = (client(shipper_token), Clock.monotonic())
-  var templates = List<Int>()
-  for batch in texts.chunks(1_000) {
-    lines = batch.map(text => NewLine { at: "2027-03-01T12:30:00Z", text })
-    templates.append(send(shipper, lines).map(receipt => receipt.template))
-    if Clock.monotonic() - began > limit {
-      panic("{templates.size} of {texts.size} lines took over {limit}")
+  var receipts = List<Receipt>()
+  for batch in lines.chunks(1_000) {
+    body = json.encode(Batch { lines: copy batch })
+    receipts.append(shipper.post_json<Receipts>("/lines", body).lines)
+    if within is some(limit) and Clock.monotonic() - began > limit {
+      panic("{receipts.size} of {lines.size} lines took over {limit}")
     }
   }
 
-  Console.print("{texts.size} lines took {Clock.monotonic() - began}: {texts[0].first_bytes(60)}")
-  templates
+  if within is not none {
+    took = Clock.monotonic() - began
+    Console.print("{lines.size} lines took {took}: {lines[0].text.first_bytes(60)}")
+  }
+
+  receipts
 }
+
+// The address of a report that compares this hour with the next.
+pub fn hour_and_next(route: Url, hour: Int) -> Url {
+  (from, middle, to) = (start_of(hour), start_of(hour + 1), start_of(hour + 2))
+  "{route}?before_from={from}&before_to={middle}&after_from={middle}&after_to={to}"
+}
+
+fn start_of(hour: Int) -> Text { "2027-03-01T{hour}:00:00Z" }
 
 // Merges one template into another, along with all that the result covers. Returns its text.
 pub fn merge_all(source: Int, target: Int) -> Text {
@@ -83,28 +89,6 @@ pub fn merge_all(source: Int, target: Int) -> Text {
     merged = client(maintainer_token).post_json<Merged>("/templates/{source}/merge", body)
     if merged.covered_left == 0 { return merged.text }
   }
-}
-
-// The time that's this many minutes after 10:00.
-pub fn at_minute(minute: Int) -> Text {
-  "2027-03-01T{10 + minute / 60}:{(minute % 60).zero_pad(2)}:00Z"
-}
-
-// Reads full pages of a template's lines, and gives up once that has taken too long. Returns their
-// ids.
-pub fn list_within(limit: Duration, template: Int, from: Str, pages: Int) -> List<Int> {
-  (engineer, began) = (client(engineer_token), Clock.monotonic())
-  var ids = List<Int>(), cursor = ""
-  for done in 1..=pages {
-    page =
-      engineer.get_json<Page>("/templates/{template}/lines?limit=200&from={from}&cursor={cursor}")
-    ids.append(page.lines.map(line => line.id))
-    cursor = "{page.next else panic("the lines ended early")}"
-    if Clock.monotonic() - began > limit { panic("{done} of {pages} pages took over {limit}") }
-  }
-
-  Console.print("{pages} pages took {Clock.monotonic() - began}.")
-  ids
 }
 
 pub fn random_letters(edit rng: random.Rng, count: Int) -> Text {

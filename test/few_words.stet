@@ -1,6 +1,6 @@
 // Times the shipping of lines whose words all come from short lists, so that no word is rare.
 import random
-import ./driver { merge_all, random_words, ship_within, start_in, stop }
+import ./driver { in_hour, merge_all, random_words, ship, start_in, stop }
 
 const csv_columns = """
   GET POST PUT DELETE
@@ -27,15 +27,15 @@ fn csv_line(edit rng: random.Rng) -> Text {
 fn check_csv(edit rng: random.Rng) {
   var server = start_in("csv")
   texts = List.filled_by(30_000, _ => csv_line(edit rng))
-  templates = ship_within(30s, texts)
+  templates = ship(in_hour(12, texts), within: 30s).map(line => line.template)
   for id in 2..=(templates.max() else 1) {
     if merge_all(id, 1) == "<#>,{"<*>,".repeat(10)}<#>" { break }
   }
 
   stop(server)
   server = start_in("csv")
-  later = ship_within(2s, List.filled_by(1_000, _ => csv_line(edit rng)))
-  if later.any(id => id != 1) { panic("a line missed the merged template") }
+  later = ship(in_hour(12, List.filled_by(1_000, _ => csv_line(edit rng))), within: 2s)
+  if later.any(line => line.template != 1) { panic("a line missed the merged template") }
   stop(server)
 }
 
@@ -47,7 +47,7 @@ fn check_flags(edit rng: random.Rng) {
     "flags {List.filled_by(40, i => "{name_of(i)}={pick(edit rng, "true false")}").join(" ")}"
   })
 
-  _ = ship_within(30s, texts)
+  _ = ship(in_hour(12, texts), within: 30s)
   stop(server)
 }
 
@@ -70,7 +70,7 @@ fn check_drawn_logs(edit rng: random.Rng) {
     width = 8 + 10 * round + rng.below(10)
     columns = List.filled_by(width, _ => draw_column(edit rng, round % 4, [1, 4, 12][round % 3]))
     texts = List.filled_by(4_000, _ => columns.map(column => pick(edit rng, column)).join(","))
-    _ = ship_within(10s, texts)
+    _ = ship(in_hour(12, texts), within: 10s)
   }
 
   stop(server)

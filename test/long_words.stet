@@ -1,7 +1,7 @@
 // Times the shipping of lines whose long words are nearly all alike, as the files in one folder
 // are.
 import random
-import ./driver { merge_all, random_letters, ship_within, start_in, stop }
+import ./driver { in_hour, merge_all, random_letters, ship, start_in, stop }
 
 const folder = "/srv/storage/production/customer-uploads/documents/invoices/archive/"
 
@@ -10,11 +10,12 @@ fn check_files(data: Setting, before: Str, after: Str) {
   var rng = random.new(1)
   server = start_in(data)
   texts = List.filled_by(23_000, _ => "deleted {before}{random_letters(edit rng, 8)}{after}")
-  templates = ship_within(10s, texts[..22_000])
+  templates = ship(in_hour(12, texts[..22_000]), within: 10s).map(line => line.template)
   if Set.of(templates).size != Set.of(texts[..22_000]).size { panic("files shared a template") }
 
   if merge_all(2, 1) != "deleted <*>" { panic("the merge made another pattern") }
-  if ship_within(2s, texts[22_000..]).any(id => id != 1) { panic("a line missed the merged one") }
+  later = ship(in_hour(12, texts[22_000..]), within: 2s)
+  if later.any(line => line.template != 1) { panic("a line missed the merged one") }
   stop(server)
 }
 

@@ -4,7 +4,7 @@ import exec
 import json { Json }
 import random
 import web
-import ./driver { client, engineer_token, random_words, ship, shipper_token, start, stop }
+import ./driver { client, engineer_token, hour_and_next, in_hour, random_words, ship, start, stop }
 
 data Line is Json { text: Text }
 data Lines is Json { lines: List<Line> }
@@ -39,12 +39,12 @@ fn check_longest(rows: [Line], count: Int) {
 
 // Each list that a route can send, with the most rows and the longest text. It needs an empty
 // store.
-fn check_largest_replies(shipper: web.Client, engineer: web.Client, edit rng: random.Rng) {
-  for _ in 0..100 { _ = ship(shipper, 13, [padded("1"), padded("2")]) }
+fn check_largest_replies(engineer: web.Client, edit rng: random.Rng) {
+  for _ in 0..100 { _ = ship(in_hour(13, [padded("1"), padded("2")])) }
   check_longest(get_large<Lines>(engineer, "/templates/1/lines?limit=200").lines, 200)
 
   for i in 100..200 {
-    _ = ship(shipper, 13, ["{padded("{i}").first_bytes(201)} ".repeat(128)])
+    _ = ship(in_hour(13, ["{padded("{i}").first_bytes(201)} ".repeat(128)]))
   }
 
   blanks = get_large<Blanks>(engineer, "/templates/2/values").blanks
@@ -53,16 +53,13 @@ fn check_largest_replies(shipper: web.Client, engineer: web.Client, edit rng: ra
   for _ in 0..200 {
     texts = List.filled_by(4, _ => padded(random_words(edit rng, 1).trim()))
     (vanishing, surging, appearing, falling) = (texts[0], texts[1], texts[2], texts[3])
-    _ = ship(shipper, 14, [vanishing, surging])
-    _ = ship(shipper, 14, [falling, falling])
-    _ = ship(shipper, 15, [surging, surging])
-    _ = ship(shipper, 15, [appearing, falling])
+    _ = ship(in_hour(14, [vanishing, surging]))
+    _ = ship(in_hour(14, [falling, falling]))
+    _ = ship(in_hour(15, [surging, surging]))
+    _ = ship(in_hour(15, [appearing, falling]))
   }
 
-  report = get_large<Report>(
-    engineer,
-    "/compare?before_from=2027-03-01T14:00:00Z&before_to=2027-03-01T15:00:00Z&after_from=2027-03-01T15:00:00Z&after_to=2027-03-01T16:00:00Z&factor=1.1&limit=200",
-  )
+  report = get_large<Report>(engineer, "{hour_and_next("/compare", 14)}&factor=1.1&limit=200")
 
   for list in [report.appeared, report.vanished, report.surged, report.fell] {
     check_longest(list.templates, 200)
@@ -80,20 +77,20 @@ fn check_largest_replies(shipper: web.Client, engineer: web.Client, edit rng: ra
 }
 
 fn longest_values(limit: Int) -> Url {
-  "/compare/values?before_from=2027-03-01T16:00:00Z&before_to=2027-03-01T17:00:00Z&after_from=2027-03-01T17:00:00Z&after_to=2027-03-01T18:00:00Z&factor=1.5&min_count=1&limit={limit}"
+  "{hour_and_next("/compare/values", 16)}&factor=1.5&min_count=1&limit={limit}"
 }
 
 // A template shows the spacing of its first line, so a row's text and its value can both be as long
 // as a line. A value needs 1% of its template's lines, so it takes four templates to fill the
 // lists.
-fn check_largest_value_report(shipper: web.Client, engineer: web.Client) {
+fn check_largest_value_report(engineer: web.Client) {
   for name in ["a", "b", "c", "d"] {
-    _ = ship(shipper, 10, ["{name} 1{"\t".repeat(65_533)}"])
+    _ = ship(in_hour(10, ["{name} 1{"\t".repeat(65_533)}"]))
     for i in 0..50 {
       (vanishing, surging) = (padded("{name} {100 + i}"), padded("{name} {200 + i}"))
-      _ = ship(shipper, 16, [vanishing, vanishing])
-      _ = ship(shipper, 16, [surging])
-      _ = ship(shipper, 17, [surging, padded("{name} {300 + i}")])
+      _ = ship(in_hour(16, [vanishing, vanishing]))
+      _ = ship(in_hour(16, [surging]))
+      _ = ship(in_hour(17, [surging, padded("{name} {300 + i}")]))
     }
   }
 
@@ -113,24 +110,30 @@ fn check_too_large(engineer: web.Client) {
   }
 }
 
+// Returns the id and the text of the last line, to look for later.
+fn ship_sample(hour: Int, texts: [Text]) -> (Int, Text) {
+  last = texts.size - 1
+  (ship(in_hour(hour, texts))[last].id, texts[last])
+}
+
 fn main() {
-  (shipper, engineer) = (client(shipper_token), client(engineer_token))
+  engineer = client(engineer_token)
   var server = start(), rng = random.new(1), samples = List<(Int, Text)>()
 
-  check_largest_replies(shipper, engineer, edit rng)
-  check_largest_value_report(shipper, engineer)
+  check_largest_replies(engineer, edit rng)
+  check_largest_value_report(engineer)
 
   // Ordinary traffic doubles at noon.
   kinds = List.filled_by(100, _ => random_words(edit rng, 8))
   for batch in 0..30 {
     texts =
       List.filled_by(1_000, i => "{kinds[i % 100]} user={random_words(edit rng, 1)} took={i}ms")
-    samples.push(ship(shipper, if batch < 10 { 11 } else { 12 }, texts))
+    samples.push(ship_sample(if batch < 10 { 11 } else { 12 }, texts))
   }
 
   // These fill a request: the most lines with the most words, all new, and then the longest lines.
-  samples.push(ship(shipper, 20, List.filled_by(1_000, _ => random_words(edit rng, 140))))
-  samples.push(ship(shipper, 20, List.filled_by(15, _ => random_words(edit rng, 9_362) + "é")))
+  samples.push(ship_sample(20, List.filled_by(1_000, _ => random_words(edit rng, 140))))
+  samples.push(ship_sample(20, List.filled_by(15, _ => random_words(edit rng, 9_362) + "é")))
 
   _ = exec.stop(server, :kill, 0s)
   server = start()
@@ -138,9 +141,7 @@ fn main() {
     if engineer.get_json<Line>("/lines/{id}").text != text { panic("a line came back changed") }
   }
 
-  report = engineer.get_json<Report>(
-    "/compare?before_from=2027-03-01T11:00:00Z&before_to=2027-03-01T12:00:00Z&after_from=2027-03-01T12:00:00Z&after_to=2027-03-01T13:00:00Z"
-  )
+  report = engineer.get_json<Report>(hour_and_next("/compare", 11))
 
   if report.lines_after != 20_000 { panic("lines were lost or counted twice") }
   if [report.appeared, report.vanished, report.surged, report.fell].any(list => list.total != 0) {
