@@ -11,7 +11,7 @@ import ./counts
 import ./homes
 import ./inputs { MinCount, PageSize }
 import ./listings
-import ./pattern { InnerAlarms, Slot }
+import ./pattern { Kind }
 import ./periods { Period }
 import ./ranking { Shift }
 import ./state { database, Line, State, TemplateId }
@@ -193,10 +193,6 @@ spec fn Report.is_quiet(self) -> Bool {
   @appeared.total == 0 and @vanished.total == 0 and @surged.total == 0 and @fell.total == 0
 }
 
-// Lines are of one kind if they have the same words, but for those with digits, and the same alarm
-// words inside those, of which the same are wrapped.
-type Kind = (List<Slot>, List<InnerAlarms>?, List<InnerAlarms>)
-
 // Whether each kind of line is in `many` just `times` as often as in `few`.
 spec fn repeats(state: State, few: Period, many: Period, times: Int) -> Bool {
   every (_, line) in state.lines.entries() {
@@ -210,10 +206,7 @@ spec fn of_kind(state: State, kind: Kind?, period: Period) -> Int {
     .count(((_, line)) => kind_for(state, line) == kind and census.is_during(period, line))
 }
 
-spec fn kind_for(state: State, line: Line) -> Kind? {
-  reading = try homes.kind_of(state, line)
-  (reading.pattern.slots, reading.pattern.inner_alarms, reading.plain_alarms)
-}
+spec fn kind_for(state: State, line: Line) -> Kind? { (try homes.reading_of(state, line)).kind() }
 
 // Whether a list of a report says just what the saved lines do: it's the first few, in order, of
 // all the templates with that verdict.

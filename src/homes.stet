@@ -33,9 +33,7 @@ pub spec fn is_numbered(state: State) -> Bool {
 
 // Spacing plays no part, and nor does the value of a number.
 pub proof fn a_line_has_one_home(state: State, line: Reading, alike: Reading) {
-  require line.pattern.slots == alike.pattern.slots
-  require line.pattern.inner_alarms == alike.pattern.inner_alarms
-  require line.plain_alarms == alike.plain_alarms
+  require line.kind() == alike.kind()
   claim every a: TemplateId, b: TemplateId {
     if is_home(state, line, a) and is_home(state, alike, b) { a == b }
   }
@@ -64,18 +62,18 @@ pub spec fn are_all_home(state: State) -> Bool {
 pub spec fn is_at_home(state: State, line: Line) -> Bool {
   opaque
   state.versions.row(line.version) is not none
-    and if kind_of(state, line) is some(kind) {
-      is_home(state, kind, state.current_id(line.template))
+    and if reading_of(state, line) is some(reading) {
+      is_home(state, reading, state.current_id(line.template))
     }
 }
 
 // How a saved line reads: its words, with a blank for each number.
-pub spec fn kind_of(state: State, line: Line) -> Reading? {
-  reading_of((try state.versions.row(line.version)).pattern, line.packed)
+pub spec fn reading_of(state: State, line: Line) -> Reading? {
+  read_packed((try state.versions.row(line.version)).pattern, line.packed)
 }
 
 // Only proofs call this. It's ordinary code because all that it calls is.
-fn reading_of(saved_under: Pattern, packed: Packed) -> Reading? {
+fn read_packed(saved_under: Pattern, packed: Packed) -> Reading? {
   pattern.read(try packing.unpack(saved_under, packed))
 }
 

@@ -1,4 +1,5 @@
 // Finds or makes the template for a line.
+import ./earlier_releases
 import ./homes { is_home }
 import ./pattern { Pattern, Reading }
 import ./shelves { mirror, Prospect, Shelf, Shelves }
@@ -94,7 +95,7 @@ fn closest_to_widen(state: State, prospects: [Prospect], line: Pattern) -> Templ
     may_widen = state.templates.read(id, template => {
       template.version == version_id
         and not template.is_pinned
-        and not template.pattern.has_unknown_alarm()
+        and not earlier_releases.has_unknown_alarm(template.pattern)
     })
 
     if may_widen == true { best = (blanks, id) }

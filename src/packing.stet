@@ -1,4 +1,5 @@
 // Saves a line as just what its pattern doesn't say, and rebuilds it from that.
+import ./earlier_releases
 import ./pattern { Pattern, Slot }
 import ./words { Split }
 
@@ -95,7 +96,7 @@ pub proof fn is_rebuilt_exactly(pattern: Pattern, text: Str) {
 // A line can be packed under any template that takes it, and under all that that may grow into.
 pub proof fn covered_lines_pack(template: Pattern, wider: Pattern, line: Split) {
   claim if (template.covers(pattern.read(line).pattern)
-        or template.covers_plainly(pattern.read(line)))
+        or earlier_releases.takes(template, pattern.read(line)))
       and wider.covers(template) {
     pack(template, line) is not none and pack(wider, line) is not none
   }

@@ -22,7 +22,7 @@ pub data Pattern {
   gaps: List<Text>,
 
   // A line has to have just these, while the rest of their words may vary. With none it may have
-  // any, as after a merge of templates that differ in them, or if an earlier release saved this.
+  // any. earlier_releases.stet says how a pattern comes to have none.
   inner_alarms: List<InnerAlarms>? = none,
 } where gaps.size == slots.size + 1
 
@@ -30,21 +30,28 @@ pub data Pattern {
 pub data Reading {
   pattern: Pattern,  // the narrowest that the line fits
 
-  // Its inner alarms without those that are wrapped, which is how older templates know it.
-  plain_alarms: List<InnerAlarms>,
+  // The inner alarms that an earlier release would have found in it. Like a pattern's, they're
+  // optional so that the two compare without a copy, but a line always has a list.
+  frozen_alarms: List<InnerAlarms>?,
 }
 
+// Lines are of one kind if they read the same but for their spacing. So they have the same words,
+// but for those with digits, and the same alarm words inside those, of which the same are wrapped.
+pub type Kind = (List<Slot>, List<InnerAlarms>?, List<InnerAlarms>?)
+
+pub spec fn Reading.kind(self) -> Kind { (@pattern.slots, @pattern.inner_alarms, @frozen_alarms) }
+
 pub fn read(line: Split) -> Reading {
-  var inner_alarms = List<InnerAlarms>(), plain_alarms = List<InnerAlarms>()
+  var inner_alarms = List<InnerAlarms>(), frozen_alarms = List<InnerAlarms>()
   for position, word in line.words {
     (plain, wrapped) = (alarms.inside(word), alarms.wrapped(line, position))
     if (plain.is_empty() and wrapped.is_empty()) or alarms.is_alarm(word) { continue }
     inner_alarms.push((position, alarms.in_either(plain, wrapped)))
-    if not plain.is_empty() { plain_alarms.push((position, plain)) }
+    if not plain.is_empty() { frozen_alarms.push((position, plain)) }
   }
 
   slots = line.words.map(word => narrowest_slot(word))
-  Reading { pattern: Pattern { slots, gaps: line.gaps, inner_alarms }, plain_alarms }
+  Reading { pattern: Pattern { slots, gaps: line.gaps, inner_alarms }, frozen_alarms }
 }
 
 fn narrowest_slot(word: Str) -> Slot {
@@ -86,39 +93,17 @@ pub fn Pattern.blank_count(self) -> Size { @slots.count(slot => slot.is_blank())
 
 // Whether every line that fits `other` fits this pattern too.
 pub fn Pattern.covers(self, other: Pattern) -> Bool {
-  @slots.size == other.slots.size
-    and every i in 0..@slots.size { @slots[i].covers(other.slots[i]) }
-    and (@inner_alarms is none or @inner_alarms == other.inner_alarms)
+  @matches_slots(other, Slot.covers) and allows(@inner_alarms, other.inner_alarms)
 }
 
-// Whether the line fits this pattern, as releases that found no wrapped alarm words judged that.
-pub fn Pattern.covers_plainly(self, line: Reading) -> Bool {
-  slots = line.pattern.slots
-  @slots.size == slots.size
-    and every i in 0..@slots.size { @slots[i].covers_plainly(slots[i]) }
-    and (@inner_alarms is none or @inner_alarms == line.plain_alarms)
+// Whether the two have one length, and the test holds of their slots at each position.
+pub fn Pattern.matches_slots(self, other: Pattern, fits: fn(Slot, Slot) -> Bool) -> Bool {
+  @slots.size == other.slots.size and every i in 0..@slots.size { fits(@slots[i], other.slots[i]) }
 }
 
-fn Slot.covers_plainly(self, other: Slot) -> Bool {
-  @covers(other)
-    or (other is :alarm(word)
-      and alarms.is_curly(word)
-      and (self is :value or @fixed_word() == word))
-}
-
-// Whether a fixed word has an alarm word that this doesn't know of, as an older template's may.
-pub fn Pattern.has_unknown_alarm(self) -> Bool {
-  known = @inner_alarms else return false
-  example = Split { gaps: @gaps, words: @slots.map(slot => "{slot.fixed_word() else "0"}") }
-  for position, slot in @slots {
-    :word(word) = slot else continue
-    if alarms.is_curly(word) { return true }
-    for name in alarms.wrapped(example, position) {
-      if not known.any(((at, names)) => at == position and names.has(name)) { return true }
-    }
-  }
-
-  false
+// Whether a pattern whose inner alarms are `wanted` can take a line that has those in `found`.
+pub fn allows(wanted: List<InnerAlarms>?, found: List<InnerAlarms>?) -> Bool {
+  wanted is none or wanted == found
 }
 
 // The narrowest pattern that covers both. There's none if they differ in length.

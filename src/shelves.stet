@@ -5,6 +5,7 @@
 part proofs/shelves
 
 import xxh
+import ./earlier_releases
 import ./pattern { InnerAlarms, Pattern, Reading, Slot }
 import ./state { TemplateId }
 import ./versions { Version, VersionId, Versions }
@@ -152,19 +153,15 @@ pub fn Shelf.may_take(self, line: Reading) -> List<VersionId> {
     invariant every earlier in 0..at {
       ids.has(@rows[earlier].id)
         or misses[earlier] != 0
-        or not @rows[earlier].may_have_alarms_of(line)
+        or not earlier_releases.any_kind_allows(@rows[earlier].inner_alarms, line)
     }
 
-    if misses[at] == 0 and row.may_have_alarms_of(line) { ids.push(row.id) }
+    if misses[at] == 0 and earlier_releases.any_kind_allows(row.inner_alarms, line) {
+      ids.push(row.id)
+    }
   }
 
   ids
-}
-
-fn Row.may_have_alarms_of(self, line: Reading) -> Bool {
-  @inner_alarms is none
-    or @inner_alarms == line.pattern.inner_alarms
-    or @inner_alarms == line.plain_alarms
 }
 
 simd fn mark_misses(edit misses: [u8], column: [Code], code: Code) {

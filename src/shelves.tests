@@ -30,7 +30,11 @@ test "a shelf never rules out a version that takes a line, or could be widened f
     first = random_line(edit rng, size).pattern
     other = if rng.below(2) == 0 { random_line(edit rng, size).pattern } else { copy first }
     shape = first.widened(other) else panic("they have one length")
-    all.insert(id, Version { template: id, pattern: shape, is_older: rng.below(2) == 0 })
+    all.insert(id, Version {
+      template: id,
+      pattern: shape,
+      predates_wrapped_alarms: rng.below(2) == 0,
+    })
 
     shelf.catch_up(all)
     line = random_line(edit rng, length)

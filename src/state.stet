@@ -114,7 +114,7 @@ pub fn State.tallies_of(self, id: TemplateId) -> List<Tally> {
 
 pub fn State.add_version(edit self, id: TemplateId, pattern: Pattern) -> VersionId {
   version = @versions.size() + 1
-  @versions.insert(version, Version { template: id, pattern, is_older: false })
+  @versions.insert(version, Version { template: id, pattern, predates_wrapped_alarms: false })
   version
 }
 

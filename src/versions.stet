@@ -1,6 +1,7 @@
 // Every pattern that any template has ever had, and a quick way to find those that are like a line.
 import xxh
 import server/store
+import ./earlier_releases
 import ./pattern { Pattern, Reading }
 import ./state { TemplateId }
 
@@ -11,14 +12,21 @@ pub data Version {
   template: TemplateId,
   pattern: Pattern,
 
-  // It was saved by a release that found no wrapped alarm words, so its lines may have any.
-  is_older: Bool = true,
+  // It was saved by a release that didn't look for those (see earlier_releases.stet). Such a
+  // release didn't save this field either, so its rows read as the default, which has to be true.
+  predates_wrapped_alarms: Bool = true,
 }
+
+pub Version is store.Row { predates_wrapped_alarms as "is_older" }
 
 pub fn Version.takes(self, line: Reading) -> Bool {
   claim if result { has_room_for(@pattern, line.pattern) }
 
-  if @is_older { @pattern.covers_plainly(line) } else { @pattern.covers(line.pattern) }
+  if @predates_wrapped_alarms {
+    earlier_releases.takes(@pattern, line)
+  } else {
+    @pattern.covers(line.pattern)
+  }
 }
 
 pub type Versions = store.Table<VersionId, Version, store.InMemory, VersionIndexes>

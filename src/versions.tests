@@ -10,7 +10,12 @@ test "a line isn't tried against others for having most of a word in common" (se
   for id in 1..=10 {
     line = reading_of("deleted {before}{Char(u8('b' + id))}{after}")
     expect candidates(versions, line, most: 0)?.size == 0
-    versions.insert(id, Version { template: id, pattern: line.pattern, is_older: false })
+    versions.insert(id, Version {
+      template: id,
+      pattern: line.pattern,
+      predates_wrapped_alarms: false,
+    })
+
     expect candidates(versions, line, most: 1) == [id]
   }
 }

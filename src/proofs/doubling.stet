@@ -31,11 +31,9 @@ proof fn counts_repeat(state: State, of: TemplateId?, few: Period, many: Period,
       }
     }
   } by {
-    if homes.kind_of(state, a) is some(x)
-        and homes.kind_of(state, b) is some(y)
-        and x.pattern.slots == y.pattern.slots
-        and x.pattern.inner_alarms == y.pattern.inner_alarms
-        and x.plain_alarms == y.plain_alarms {
+    if homes.reading_of(state, a) is some(x)
+        and homes.reading_of(state, b) is some(y)
+        and x.kind() == y.kind() {
       homes.a_line_has_one_home(state, x, y)
     }
   }
