@@ -1,14 +1,14 @@
 expect is_alarm("Failed!") and not is_alarm("...failed")
-expect inside("WARNING:root:failed/FAILED") == ["failed", "warning"]
-expect inside("\u{1b}[1;31merror\u{1b}[0m") == ["error"]
-expect inside("terror.errors.3err7.merr").is_empty()
+expect frozen_search("WARNING:root:failed/FAILED") == ["failed", "warning"]
+expect frozen_search("\u{1b}[1;31merror\u{1b}[0m") == ["error"]
+expect frozen_search("terror.errors.3err7.merr").is_empty()
 expect is_alarm("Can’t!") and not is_alarm("can’ts")
 
 fn found_in(text: Str) -> List<Text> {
   line = words.split(text)
   var found = List<Text>()
   for position, word in line.words {
-    found.append(in_either(inside(word), wrapped(line, position)))
+    found.append(combined(frozen_search(word), wrapped_search(line, position)))
   }
 
   found

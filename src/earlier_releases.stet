@@ -6,8 +6,8 @@
 //
 // 1. Only alarm words that stand alone. Its `inner_alarms` is none, which means that a line may
 //    have any, so its blanks take "status:failed". No line widens it.
-// 2. Also those that `alarms.inside` finds. A line has to have just the same of those, but its
-//    blanks take a wrapped one, such as "'failed'.". It widens unless it `has_unknown_alarm`.
+// 2. Also those that `alarms.frozen_search` finds. A line has to have just the same of those, but
+//    its blanks take a wrapped one, such as "'failed'.". It widens unless it `has_unknown_alarm`.
 // 3. Also the wrapped ones, and "can’t". This is all that's saved today, even by widening one of
 //    the others, and it takes the lines that `Pattern.covers` says.
 //
@@ -30,7 +30,12 @@ fn slot_takes(saved: Slot, slot: Slot) -> Bool {
   saved.covers(slot)
     or (slot is :alarm(word)
       and (saved is :value or saved.fixed_word() == word)
-      and alarms.is_curly(word))
+      and is_new_spelling(word))
+}
+
+// Whether the word is an alarm word today, and was an ordinary one to the first two kinds.
+fn is_new_spelling(word: Str) -> Bool {
+  word.contains(alarms.curly_apostrophe) and alarms.is_alarm(word)
 }
 
 // Whether a pattern of any kind could take the line, going by its inner alarms alone.
@@ -46,8 +51,8 @@ pub fn has_unknown_alarm(saved: Pattern) -> Bool {
   line = sample_line(saved)
   for position, slot in saved.slots {
     :word(word) = slot else continue
-    if alarms.is_curly(word) { return true }
-    for name in alarms.wrapped(line, position) {
+    if is_new_spelling(word) { return true }
+    for name in alarms.wrapped_search(line, position) {
       if not known.any(((at, names)) => at == position and names.has(name)) { return true }
     }
   }

@@ -44,10 +44,10 @@ pub spec fn Reading.kind(self) -> Kind { (@pattern.slots, @pattern.inner_alarms,
 pub fn read(line: Split) -> Reading {
   var inner_alarms = List<InnerAlarms>(), frozen_alarms = List<InnerAlarms>()
   for position, word in line.words {
-    (plain, wrapped) = (alarms.inside(word), alarms.wrapped(line, position))
-    if (plain.is_empty() and wrapped.is_empty()) or alarms.is_alarm(word) { continue }
-    inner_alarms.push((position, alarms.in_either(plain, wrapped)))
-    if not plain.is_empty() { frozen_alarms.push((position, plain)) }
+    (frozen, wrapped) = (alarms.frozen_search(word), alarms.wrapped_search(line, position))
+    if (frozen.is_empty() and wrapped.is_empty()) or alarms.is_alarm(word) { continue }
+    inner_alarms.push((position, alarms.combined(frozen, wrapped)))
+    if not frozen.is_empty() { frozen_alarms.push((position, frozen)) }
   }
 
   slots = line.words.map(word => narrowest_slot(word))
