@@ -1,5 +1,5 @@
 // Why the same line always goes to the same template, for proofs. A line's home is the template
-// whose version was the first to cover it. Versions never change, and new ones come last, so
+// whose version was the first to take it. Versions never change, and new ones come last, so
 // nothing but a merge can give a line another home.
 import ./packing { Packed }
 import ./pattern { Pattern, Reading }
@@ -9,13 +9,13 @@ import ./versions { VersionId }
 // `id` is a template's current id.
 pub spec fn is_home(state: State, line: Reading, id: TemplateId) -> Bool {
   any first: VersionId {
-    is_first_cover(state, line, first) and owner(state, first) == id
+    is_first_to_take(state, line, first) and owner(state, first) == id
   }
 }
 
-pub spec fn is_first_cover(state: State, line: Reading, first: VersionId) -> Bool {
-  versions.covers(state.versions, first, line) and every other: VersionId {
-    other >= first or not versions.covers(state.versions, other, line)
+pub spec fn is_first_to_take(state: State, line: Reading, first: VersionId) -> Bool {
+  versions.takes(state.versions, first, line) and every other: VersionId {
+    other >= first or not versions.takes(state.versions, other, line)
   }
 }
 

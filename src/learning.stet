@@ -2,7 +2,7 @@
 import ./earlier_releases
 import ./homes { is_home }
 import ./pattern { Pattern, Reading }
-import ./shelves { mirror, Prospect, Shelf, Shelves }
+import ./shelves { Shelf, Shelves }
 import ./state { State, Template, TemplateId }
 import ./tally { Tally }
 import ./validity { is_valid }
@@ -35,26 +35,65 @@ pub fn learn(edit state: State, edit shelves: Shelves, line: Reading) -> Templat
 
   length = line.pattern.slots.size
   edit shelf = shelves.get_or_insert_by(length, () => Shelf(state.versions, length))
-  few = shelf.few_candidates(state.versions, line)
-  if first_to_cover(state, few else shelf.may_take(line), line) is some(id) {
-    return state.current_id(id)
-  }
+  match search(state, edit shelf, line) {
+    :taken_by(id) => state.current_id(id)
+    :close_to(id) => {
+      wide = state.template(id).pattern.widened(line.pattern)
+        else panic("a close template has the line's length")
+      state.widen(id, wide)
+      prove if is_ready(old state, old shelves) {
+        homes.is_first_to_take(state, line, state.versions.size())
+      }
 
-  prospects = few?.map(id => (0, id)) else shelf.may_widen(line.pattern)
-  id = closest_to_widen(state, prospects, line.pattern) else return create(edit state, line)
-  wide = state.template(id).pattern.widened(line.pattern)
-    else panic("a close template has the line's length")
-  state.widen(id, wide)
-  prove if is_ready(old state, old shelves) {
-    homes.is_first_cover(state, line, state.versions.size())
+      id
+    }
+    :unlike_any => create(edit state, line)
   }
-
-  id
 }
 
-// Templates can come to overlap. A line stays with the one that covered it first, since moving to
+// The template whose version first took a line, or else the one to widen for it.
+type Found = taken_by(TemplateId) | close_to(TemplateId) | unlike_any
+
+// There are two searches, which find the same template. The index is quicker for a line that has a
+// rare word, and the shelf for one that hasn't.
+fn search(state: State, edit shelf: Shelf, line: Reading) -> Found {
+  claim may_be_widened(state, result, line)
+  claim if (old shelf).mirrors(state.versions, line.pattern.slots.size) {
+    shelf.mirrors(state.versions, line.pattern.slots.size) and goes_home(state, result, line)
+  }
+
+  if shelf.index_budget(state.versions) is some(most)
+      and versions.candidates(state.versions, line, most) is some(candidates) {
+    shelf.spend(candidates.size)
+    return search_by_index(state, candidates, line)
+  }
+
+  shelf.catch_up(state.versions)
+  search_by_shelf(state, shelf, line)
+}
+
+fn search_by_index(state: State, candidates: [VersionId], line: Reading) -> Found {
+  if first_to_take(state, candidates, line) is some(id) { return :taken_by(id) }
+  var best: Choice? = none
+  for id in candidates { best = closer_of(state, best, id, line.pattern) }
+  :close_to(best?.template else return :unlike_any)
+}
+
+fn search_by_shelf(state: State, shelf: Shelf, line: Reading) -> Found {
+  if first_to_take(state, shelf.may_take(line), line) is some(id) { return :taken_by(id) }
+  var best: Choice? = none
+  for prospect in shelf.may_widen(line.pattern) {
+    // The closest come first, so none of the rest can do better.
+    if best is some(so_far) and so_far.free_blanks < prospect.fewest_blanks { break }
+    best = closer_of(state, best, prospect.id, line.pattern)
+  }
+
+  :close_to(best?.template else return :unlike_any)
+}
+
+// Templates can come to overlap. A line stays with the one that took it first, since moving to
 // another would look like a surge. That's why old versions are searched, even of merged templates.
-fn first_to_cover(state: State, candidates: [VersionId], line: Reading) -> TemplateId? {
+fn first_to_take(state: State, candidates: [VersionId], line: Reading) -> TemplateId? {
   claim if versions.are_candidates(state.versions, candidates, line) {
     match result {
       some(id) => is_home(state, line, state.current_id(id))
@@ -63,61 +102,71 @@ fn first_to_cover(state: State, candidates: [VersionId], line: Reading) -> Templ
   }
 
   for done, id in candidates {
-    // The candidates come oldest first, so the one that's found is the first ever to cover it.
-    invariant every i in 0..done { not versions.covers(state.versions, candidates[i], line) }
+    // The candidates come oldest first, so the one that's found is the first ever to take it.
+    invariant every i in 0..done { not versions.takes(state.versions, candidates[i], line) }
 
-    covering = state.versions.read(id, version => if version.takes(line) {
+    taker = state.versions.read(id, version => if version.takes(line) {
       some(version.template)
     } else {
       none
     }) else panic("no version is removed")
 
-    if covering is not none { return covering }
+    if taker is not none { return taker }
   }
 
   none
 }
 
-// The unpinned template that would have the fewest free blanks, and then the oldest.
-fn closest_to_widen(state: State, prospects: [Prospect], line: Pattern) -> TemplateId? {
-  claim if result is some(id) { is_unpinned(state, id) }
-  claim if is_valid(state) and result is some(id) { is_close(state, id, line) }
+// A template that could be widened for a line, and how many free blanks it would then have.
+data Choice { template: TemplateId, free_blanks: Int }
 
-  var best: (Int, TemplateId)? = none
-  for (fewest_blanks, version_id) in prospects {
-    if best is some((blanks, _)) and blanks < fewest_blanks { break }
-    found = state.versions.read(
-      version_id,
-      version => (version.pattern.free_blanks_with(line), version.template),
-    ) else panic("no version is removed")
-    (some(blanks), id) = found else continue
-    if best is some(so_far) and so_far < (blanks, id) { continue }
-    may_widen = state.templates.read(id, template => {
-      template.version == version_id
-        and not template.is_pinned
-        and not earlier_releases.has_unknown_alarm(template.pattern)
-    })
-
-    if may_widen == true { best = (blanks, id) }
+// This version's template, if it may be widened for the line and is closer than `best`. The closer
+// of two is the one that would have fewer free blanks, and then the older.
+fn closer_of(state: State, best: Choice?, version_id: VersionId, line: Pattern) -> Choice? {
+  found = state.versions.read(
+    version_id,
+    version => (version.pattern.free_blanks_with(line), version.template),
+  ) else panic("no version is removed")
+  (some(free_blanks), id) = found else return best
+  if best is some(so_far) and (so_far.free_blanks, so_far.template) < (free_blanks, id) {
+    return best
   }
 
-  best?.1
+  may_widen = state.templates.read(id, template => {
+    template.version == version_id
+      and not template.is_pinned
+      and not earlier_releases.has_unknown_alarm(template.pattern)
+  })
+
+  if may_widen == true { Choice { template: id, free_blanks } } else { best }
 }
 
 pub spec fn is_ready(state: State, shelves: Shelves) -> Bool {
-  is_valid(state) and mirror(shelves, state.versions)
+  is_valid(state) and every length, shelf in shelves { shelf.mirrors(state.versions, length) }
 }
 
-spec fn is_unpinned(state: State, id: TemplateId) -> Bool {
-  state.templates.row(id)?.is_pinned == false
+// Whether a template that's found close is unpinned, and has the line's alarm words.
+spec fn may_be_widened(state: State, found: Found, line: Reading) -> Bool {
+  if found is :close_to(id) { is_open_to(state, id, line.pattern) } else { true }
 }
 
-spec fn is_close(state: State, id: TemplateId, line: Pattern) -> Bool {
-  state.templates.row(id) is some(template) and template.pattern.has_alarms_of(line)
+spec fn is_open_to(state: State, id: TemplateId, line: Pattern) -> Bool {
+  state.templates.row(id) is some(template)
+    and not template.is_pinned
+    and if is_valid(state) { template.pattern.has_alarms_of(line) }
+}
+
+// Whether the line's home was found, if it has one.
+spec fn goes_home(state: State, found: Found, line: Reading) -> Bool {
+  if found is :taken_by(id) {
+    is_home(state, line, state.current_id(id))
+  } else {
+    is_new(state, line)
+  }
 }
 
 spec fn is_new(state: State, line: Reading) -> Bool {
-  every id: VersionId { not versions.covers(state.versions, id, line) }
+  every id: VersionId { not versions.takes(state.versions, id, line) }
 }
 
 fn create(edit state: State, line: Reading) -> TemplateId {

@@ -30,14 +30,16 @@ type Code = u8
 const free_blank: Code = 0
 const number: Code = 1
 
-// The position is in the hash so that "true" and "false" can't clash all along a line.
-fn code_of(slot: Slot, position: Size) -> Code {
+// The code for a word of a line. The position is in the hash so that "true" and "false" can't clash
+// all along a line.
+fn word_code(slot: Slot, position: Size) -> Code {
   word = slot.fixed_word() else return number
   u8(2 + xxh.xxh64(word, u64(position)) % 254)
 }
 
-fn saved_code_of(slot: Slot, position: Size) -> Code {
-  if slot is :value | :anything { free_blank } else { code_of(slot, position) }
+// The code for a slot of a version, which unlike a line may have free blanks.
+fn version_code(slot: Slot, position: Size) -> Code {
+  if slot is :value | :anything { free_blank } else { word_code(slot, position) }
 }
 
 pub fn Shelf.new(all: Versions, length: Size) -> Shelf {
@@ -52,32 +54,21 @@ pub fn Shelf.new(all: Versions, length: Size) -> Shelf {
 // Once a shelf is filled, searching this many rows is as quick as asking the index about each word.
 const quick_rows = 10_000
 
-// The index's candidates for the line, if they're few. Otherwise it brings the shelf up to date,
-// to be asked instead.
-pub fn Shelf.few_candidates(edit self, all: Versions, line: Reading) -> List<VersionId>? {
-  claim every length: Int {
-    if (old self).mirrors(all, length) {
-      @mirrors(all, length) and (result is not none or @has_all(all))
-    }
-  }
+// How many of the index's entries it's worth reading for a line, before searching the shelf would
+// be quicker. Returns none if it isn't worth asking the index at all.
+pub fn Shelf.index_budget(self, all: Versions) -> Int? {
+  if 0 < @rows.size <= quick_rows { return none }
 
-  claim if result is some(ids) { versions.are_candidates(all, ids, line) }
-
-  if @rows.is_empty() or @rows.size > quick_rows {
-    // Searching a shelf costs about as much as trying this many.
-    few = 16 + all.count_by(it => it.length, @columns.size) / 64
-    if versions.candidates(all, line, most: max(few, @patience)) is some(ids) {
-      @patience = max(@patience - ids.size, 0)
-      return ids
-    }
-  }
-
-  @patience = 0
-  @catch_up(all)
-  none
+  // Searching a shelf costs about as much as trying this many, but an empty one has to be filled.
+  search_cost = 16 + all.count_by(it => it.length, @columns.size) / 64
+  if @rows.is_empty() { max(search_cost, @patience) } else { search_cost }
 }
 
-fn Shelf.catch_up(edit self, all: Versions) {
+// Notes that this many of the index's candidates are being tried one by one.
+pub fn Shelf.spend(edit self, tried: Size) { @patience = max(@patience - tried, 0) }
+
+// Adds the versions that it lacks, which at first is all of them.
+pub fn Shelf.catch_up(edit self, all: Versions) {
   claim every length: Int {
     if (old self).mirrors(all, length) { @mirrors(all, length) and @has_all(all) }
   }
@@ -107,7 +98,7 @@ fn Shelf.push(edit self, id: VersionId, version: Version) {
 
   shape = version.pattern
   for position, edit column in @columns {
-    column.push(saved_code_of(shape.slots[position], position))
+    column.push(version_code(shape.slots[position], position))
   }
 
   @latest[version.template] = @rows.size
@@ -135,11 +126,11 @@ pub fn Shelf.may_take(self, line: Reading) -> List<VersionId> {
   for position, column in @columns {
     invariant every all: Versions {
       if @mirrors(all, line.pattern.slots.size) {
-        every at, row in @rows { misses[at] == 0 or not versions.covers(all, row.id, line) }
+        every at, row in @rows { misses[at] == 0 or not versions.takes(all, row.id, line) }
       }
     }
 
-    mark_misses(edit misses, column, code_of(line.pattern.slots[position], position))
+    mark_misses(edit misses, column, word_code(line.pattern.slots[position], position))
   }
 
   var ids = List<VersionId>()
@@ -175,14 +166,14 @@ simd fn mark_misses(edit misses: [u8], column: [Code], code: Code) {
   }
 }
 
-// A version, after the fewest free blanks that it could have if it were widened for a line.
-pub type Prospect = (Int, VersionId)
+// A version, and the fewest free blanks that it could have if it were widened for a line.
+pub data Prospect { id: VersionId, fewest_blanks: Int }
 
 // Includes every template's newest version that could be widened for the line, closest first.
 pub fn Shelf.may_widen(self, line: Pattern) -> List<Prospect> {
   var same_words = List.filled(@rows.size, u8(0)), same_numbers = List.filled(@rows.size, u8(0))
   for position, column in @columns {
-    code = code_of(line.slots[position], position)
+    code = word_code(line.slots[position], position)
     edit same = if code == number { same_numbers } else { same_words }
     count_matches(edit same, column, code)
   }
@@ -194,11 +185,11 @@ pub fn Shelf.may_widen(self, line: Pattern) -> List<Prospect> {
     if same_words[at] < 2 * free_blanks { continue }
     row = @rows[at]
     if row.alarm_positions == positions and row.inner_alarms == line.inner_alarms {
-      prospects.push((free_blanks, row.id))
+      prospects.push(Prospect { id: row.id, fewest_blanks: free_blanks })
     }
   }
 
-  prospects.sort_by_int(((free_blanks, _)) => free_blanks)
+  prospects.sort_by_int(prospect => prospect.fewest_blanks)
   prospects
 }
 

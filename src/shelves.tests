@@ -39,11 +39,11 @@ test "a shelf never rules out a version that takes a line, or could be widened f
     shelf.catch_up(all)
     line = random_line(edit rng, length)
     (ids, prospects) = (shelf.may_take(line), shelf.may_widen(line.pattern))
-    expect ids.is_sorted() and prospects.map(prospect => prospect.0).is_sorted()
+    expect ids.is_sorted() and prospects.map(prospect => prospect.fewest_blanks).is_sorted()
     for (each_id, version) in all.all().to_list() {
       if version.takes(line) { expect ids.has(each_id) }
       if version.pattern.free_blanks_with(line.pattern) is some(blanks) {
-        expect prospects.any(((fewest, listed)) => listed == each_id and fewest <= blanks)
+        expect prospects.any(it => it.id == each_id and it.fewest_blanks <= blanks)
       }
     }
   }

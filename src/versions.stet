@@ -110,7 +110,7 @@ fn word_keys(pattern: Pattern) -> List<WordKey> {
   keys
 }
 
-// Includes every version that covers the line or could be widened for it, oldest first. Returns
+// Includes every version that takes the line or could be widened for it, oldest first. Returns
 // none if that would mean reading over `most` entries of the index.
 //
 // A specific pattern has two fixed words for each free blank, so it can differ from the line in at
@@ -176,23 +176,20 @@ pub fn newer_than(versions: Versions, length: Int, last: VersionId?) -> List<Ver
 
   rows = versions.all_with_key(it => it.length, length)
   newest = last else return rows.keys()
-  prove every id: VersionId {
-    (prefix(newest).follows(id) or prefix(newest).covers(id)) == (id <= newest)
-  }
+  seen: store.Prefix<VersionId> = newest
+  prove every id: VersionId { (seen.follows(id) or seen.covers(id)) == (id <= newest) }
 
-  rows.after(prefix(newest)).keys()
+  rows.after(seen).keys()
 }
-
-fn prefix(id: VersionId) -> store.Prefix<VersionId> { id }
 
 // Whether these include every version that takes the line, oldest first.
 pub spec fn are_candidates(versions: Versions, ids: [VersionId], line: Reading) -> Bool {
   ids.is_sorted() and every id: VersionId {
-    if covers(versions, id, line) { ids.has(id) }
+    if takes(versions, id, line) { ids.has(id) }
   }
 }
 
-pub spec fn covers(versions: Versions, id: VersionId, line: Reading) -> Bool {
+pub spec fn takes(versions: Versions, id: VersionId, line: Reading) -> Bool {
   versions.row(id) is some(version) and version.takes(line)
 }
 

@@ -1,10 +1,6 @@
 // What it means for a shelf to agree with the saved versions, for proofs.
 part of shelves
 
-pub spec fn mirror(shelves: Shelves, all: Versions) -> Bool {
-  every length, shelf in shelves { shelf.mirrors(all, length) }
-}
-
 // It has just the versions of this length, up to the newest that it has heard of.
 pub spec fn Shelf.mirrors(self, all: Versions, length: Int) -> Bool {
   @columns.size == length and @is_in_order() and @is_true_to(all) and every id: VersionId {
@@ -39,7 +35,7 @@ spec fn Shelf.shows(self, at: Int, shape: Pattern) -> Bool {
     and row.inner_alarms == shape.inner_alarms
     and shape.slots.size == @columns.size
     and every position in 0..shape.slots.size {
-      @columns[position].get(at) == saved_code_of(shape.slots[position], position)
+      @columns[position].get(at) == version_code(shape.slots[position], position)
     }
 }
 
