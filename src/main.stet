@@ -9,7 +9,7 @@ import server/http
 import server/saved_state
 import server/saved_state_disk
 import ./access
-import ./comparison
+import ./comparison_route
 import ./line_routes
 import ./state { database }
 import ./template_routes
@@ -18,7 +18,7 @@ import ./value_comparison
 fn add_routes(edit router: http.Router<Text>) {
   line_routes.add_routes(edit router)
   template_routes.add_routes(edit router)
-  comparison.add_routes(edit router)
+  comparison_route.add_routes(edit router)
   value_comparison.add_routes(edit router)
   router.health("/healthz", () => true)
 }

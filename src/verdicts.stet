@@ -39,9 +39,3 @@ pub fn judge(before: Share, after: Share, factor: Factor) -> Verdict? {
 pub fn Verdict.evidence<T>(self, before: T, after: T) -> read T {
   if self is :vanished { before } else { after }
 }
-
-// Doubling everything flags nothing, and nor does any other multiple, up or down.
-pub proof fn more_of_the_same_flags_nothing(few: Share, many: Share, times: Int, factor: Factor) {
-  require times >= 1, many.count == few.count * times, many.total == few.total * times
-  claim judge(few, many, factor) is none and judge(many, few, factor) is none
-}

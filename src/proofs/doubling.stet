@@ -1,12 +1,33 @@
-// Why a template's count doubles if every kind of line does.
+// What it means for everything to double, and why each template's count then does, for proofs.
 part of comparison
 
-proof fn repeats_get_no_verdict(state: State, question: Question, times: Int) {
+spec fn Report.is_quiet(self) -> Bool {
+  @appeared.total == 0 and @vanished.total == 0 and @surged.total == 0 and @fell.total == 0
+}
+
+// Whether each kind of line is in `many` just `times` as often as in `few`.
+spec fn repeats(state: State, few: Period, many: Period, times: Int) -> Bool {
+  every (_, line) in state.lines.entries() {
+    kind = kind_for(state, line)
+    kind is not none and of_kind(state, kind, many) == times * of_kind(state, kind, few)
+  }
+}
+
+spec fn of_kind(state: State, kind: Kind?, period: Period) -> Int {
+  state.lines.entries()
+    .count(((_, line)) => kind_for(state, line) == kind and census.is_during(period, line))
+}
+
+spec fn kind_for(state: State, line: Line) -> Kind? { (try homes.reading_of(state, line)).kind() }
+
+proof fn repeats_list_nothing(state: State, question: Question, times: Int) {
   require homes.are_all_home(state), times >= 1
   require repeats(state, question.before, question.after, times)
     or repeats(state, question.after, question.before, times)
 
-  claim every id: TemplateId { verdict_for(state, question, id) is none } by {
+  claim every heading: Heading, id: TemplateId {
+    not belongs_under(state, question, heading, id)
+  } by {
     if repeats(state, question.before, question.after, times) {
       counts_repeat(state, id, question.before, question.after, times)
 
