@@ -5,12 +5,11 @@ import server/verbs { Verbs }
 import ./access { Reader }
 import ./comparison { Question }
 import ./inputs { MinCount, PageSize }
-import ./listings
 import ./state { database }
 import ./verdicts { Factor }
 
 pub fn add_routes(edit router: http.Router<Text>) {
-  router.with(listings.options, group => group.read("GET /compare", show))
+  router.with(inputs.large_replies, group => group.read("GET /compare", show))
 }
 
 data Wanted is http.Query {

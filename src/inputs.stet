@@ -1,10 +1,19 @@
-// What several routes read from a request.
+// What several routes read from a request, and how large a reply that can ask for.
 import error
 import time
+import server/http
 import ./periods { Minute, Period, Step }
 import ./state { State, TemplateId }
 
 pub type PageSize = Int where 1 <= it <= 200
+
+// For the routes whose lists are cut only at `limit`. A row may have 64 KiB of text, and a byte may
+// take six in JSON. A changed value's row also has its template's spacing, so the largest reply is
+// about 315 MB.
+//
+// Such a route also has to write its JSON inside `database.read`, which shares the core. If it
+// returned a record, writing that would count against the request's 250 ms.
+pub const large_replies = http.Options { memory: 1 << 30 }
 
 // The fewest lines that a row of a report may rest on.
 pub type MinCount = Int where it >= 1

@@ -17,7 +17,7 @@ pub fn add_routes(edit router: http.Router<Text>) {
   batches = http.Options { max_body: 1 << 20, cpu: 10s }
   router.with(batches, group => group.write("POST /lines", add_lines))
   router.read("GET /lines/:id", show_line)
-  router.with(listings.options, group => group.read("GET /templates/:id/lines", list_lines))
+  router.with(inputs.large_replies, group => group.read("GET /templates/:id/lines", list_lines))
 }
 
 type LineText = Text where it.size <= 65_536
@@ -101,7 +101,7 @@ Lines is Json { writes_null = true }
 fn list_lines(_: Reader, request: Request, id: TemplateId, wanted: LinesWanted) -> Response {
   database.read(request, state => {
     current = inputs.template_id(state, id)
-    ids = lines.ids_after(state, current, start_of_page(state, wanted), wanted.limit + 1)
+    ids = listings.ids_after(state, current, start_of_page(state, wanted), wanted.limit + 1)
     rows = state.lines.get_all(ids.first_items(wanted.limit))
     page = Lines {
       lines: rows.map(((line_id, line)) => view(state, line_id, line)),
@@ -114,7 +114,7 @@ fn list_lines(_: Reader, request: Request, id: TemplateId, wanted: LinesWanted) 
 
 const earliest_timestamp = time.Timestamp.parse("0000-01-01T00:00:00Z")
 
-fn start_of_page(state: State, wanted: LinesWanted) -> lines.Position {
+fn start_of_page(state: State, wanted: LinesWanted) -> listings.TimeKey {
   id = wanted.cursor else return (wanted.from else earliest_timestamp, 0)
   last = error.check_field("cursor", state.lines.get(id), "must be a line's id")
   (last.at, id)

@@ -171,55 +171,6 @@ pub fn values_in(state: State, id: TemplateId, split: Split) -> List<Text> {
   packing.pack(state.template(id).pattern, split)?.values else panic("a template only widens")
 }
 
-// A place in the order that lines are listed in: by timestamp, and then by arrival.
-pub type Position = (time.Timestamp, LineId)
-
-// The ids of a current template's first `limit` lines after `start`. They may be saved under
-// thousands of old ids, so it reads a few from each, and then twice as many from one that runs out.
-pub fn ids_after(state: State, id: TemplateId, start: Position, limit: Int) -> List<LineId> {
-  saved_ids = state.ids_of(id)
-  var waiting = Heap<Waiting>(), ids = List<LineId>()
-  for saved_id in saved_ids {
-    read_ahead(edit waiting, state, saved_id, start, limit.ceil_div(saved_ids.size))
-  }
-
-  while ids.size < limit {
-    next = waiting.pop(is_earlier) else break
-    ids.push(next.position.1)
-    if next.last_of is some(count) and ids.size < limit {
-      read_ahead(
-        edit waiting,
-        state,
-        next.saved_id,
-        next.position,
-        min(2 * count, limit - ids.size),
-      )
-    }
-  }
-
-  ids
-}
-
-// A line that has been read, but not yet listed. If it was the last of all that were asked for,
-// `last_of` is how many that was, and its id may have more.
-data Waiting { position: Position, saved_id: TemplateId, last_of: Int? }
-
-fn is_earlier(a: Waiting, b: Waiting) -> Bool { a.position < b.position }
-
-fn read_ahead(
-  edit waiting: Heap<Waiting>,
-  state: State,
-  saved_id: TemplateId,
-  start: Position,
-  count: Int,
-) {
-  rows = state.lines.all_by(it => it.template).under(saved_id).after((saved_id, start.0, start.1))
-  for i, position in rows.limit(count).map(row => (row.value().at, row.key())) {
-    last_of = if i + 1 == count { some(count) } else { none }
-    waiting.push(Waiting { position, saved_id, last_of }, is_earlier)
-  }
-}
-
 // Whether the row with this id holds just what came in.
 pub spec fn is_saved(state: State, id: Int, sent: Incoming) -> Bool {
   Int.min_value() <= id <= Int.max_value()

@@ -2,7 +2,7 @@
 // since they aren't exact and aren't kept by time.
 import time { DayNumber }
 import ./dates
-import ./lines { Position }
+import ./listings { TimeKey }
 import ./packing
 import ./pattern { Pattern }
 import ./periods { Period }
@@ -11,7 +11,7 @@ import ./versions { VersionId }
 
 pub type Sample {
   // Each line and its place in the columns, by timestamp and then by id.
-  order: List<(Position, Size)>,
+  order: List<(TimeKey, Size)>,
   columns: List<Column>,  // There's one for each blank.
 }
 

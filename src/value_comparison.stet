@@ -7,7 +7,6 @@ import server/verbs { Verbs }
 import ./access { Reader }
 import ./counts
 import ./inputs { MinCount, PageSize }
-import ./listings
 import ./periods { Period }
 import ./ranking { Shift }
 import ./samples
@@ -19,7 +18,7 @@ import ./verdicts { Count, Factor, Verdict }
 pub fn add_routes(edit router: http.Router<Text>) {
   // A million lines take seconds. Without `slow`, that's only allowed while the core is idle, and
   // shippers keep it busy. Past the request's 30 s or its memory, the whole comparison is refused.
-  options = http.Options { ..listings.options, slow: :finish }
+  options = http.Options { ..inputs.large_replies, slow: :finish }
   router.with(options, group => group.read("GET /compare/values", show))
 }
 
