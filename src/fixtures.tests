@@ -1,7 +1,7 @@
 // Helpers for the tests that call the code directly. Those that run the server use scenes.tests.
 import time
+import ./batches
 import ./learning
-import ./lines
 import ./pattern { Pattern, Reading }
 import ./shelves { Shelves }
 import ./state { State, TemplateId }
@@ -30,5 +30,5 @@ pub fn learn_all(edit state: State, texts: [Str]) -> List<TemplateId> {
 // Saves a batch of one line, which is stamped that many seconds after 1970.
 pub fn add_line(edit state: State, text: Str, second: Int = 0) {
   at = time.Timestamp.of(Moment.from_seconds(second))
-  _ = lines.add(edit state, [lines.Incoming { at, split: words.split(text) }])
+  _ = batches.add(edit state, [batches.Incoming { at, split: words.split(text) }])
 }

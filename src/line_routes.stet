@@ -5,6 +5,7 @@ import time
 import server/http { Created, Reply, Request, Response }
 import server/verbs { Verbs }
 import ./access { Reader, Shipper }
+import ./batches
 import ./inputs { PageSize }
 import ./lines
 import ./listings
@@ -40,12 +41,12 @@ fn add_lines(shipper: Shipper, request: Request, batch: Batch) -> Response {
   )
 }
 
-fn split_lines(batch: Batch) -> List<lines.Incoming> {
-  batch.lines.map(line => lines.Incoming { at: line.at, split: words.split(line.text) })
+fn split_lines(batch: Batch) -> List<batches.Incoming> {
+  batch.lines.map(line => batches.Incoming { at: line.at, split: words.split(line.text) })
 }
 
-fn save(edit state: State, incoming: [lines.Incoming]) -> Receipts {
-  saved = lines.add(edit state, incoming)
+fn save(edit state: State, incoming: [batches.Incoming]) -> Receipts {
+  saved = batches.add(edit state, incoming)
   Receipts { lines: saved.map(line => Receipt { id: line.id, template: line.template }) }
 }
 
@@ -78,18 +79,18 @@ fn find_line(state: State, id: LineId) -> LineView? { view(state, id, try state.
 // This is only here to be proved. It takes a batch through the steps of `add_lines`, and then one
 // of its lines through those of `show_line`, in any later state. The line comes back as it was
 // sent.
-fn ship_and_read(edit state: State, batch: Batch, position: Size, later: State) -> LineView? {
-  require position < batch.lines.size
+fn ship_and_read(edit state: State, batch: Batch, index: Size, later: State) -> LineView? {
+  require index < batch.lines.size
 
   claim if validity.is_valid(old state) and later.keeps_history_of(state) {
     result is some(line)
-      and line.id == old state.line_count + 1 + position
-      and line.at == batch.lines[position].at
-      and line.text == batch.lines[position].text
+      and line.id == old state.line_count + 1 + index
+      and line.at == batch.lines[index].at
+      and line.text == batch.lines[index].text
   }
 
   receipts = save(edit state, split_lines(batch))
-  find_line(later, receipts.lines[position].id)
+  find_line(later, receipts.lines[index].id)
 }
 
 // `cursor` is the id of the last line on the page before, so it stays good across a merge.

@@ -84,7 +84,7 @@ fn repoint(edit state: State, source_id: TemplateId, target_id: TemplateId) {
 
 fn merge_tallies(edit state: State, source_id: TemplateId, target_id: TemplateId) {
   var tallies = state.tallies_of(target_id)
-  for word, tally in state.tallies_of(source_id) { tallies[word].merge(tally) }
+  for position, tally in state.tallies_of(source_id) { tallies[position].merge(tally) }
   state.tallies.put(target_id, tallies)
   state.tallies.remove(source_id)
 }

@@ -152,8 +152,8 @@ fn show_values(_: Reader, request: Request, id: TemplateId) -> Blanks {
     current = inputs.template_id(state, id)
     pattern = state.template(current).pattern
     var blanks = List<BlankView>()
-    for word, tally in state.tallies_of(current) {
-      if not pattern.slots[word].is_blank() { continue }
+    for position, tally in state.tallies_of(current) {
+      if not pattern.slots[position].is_blank() { continue }
       common = tally.ranked().map(((value, count)) => ValueView { value, count })
       blanks.push(BlankView { common, undercount: tally.slack })
     }
