@@ -87,12 +87,14 @@ fn count_traffic(state: State, question: Question) -> Traffic {
   earlier = counts.by_template(state, question.before)
   later = counts.by_template(state, question.after)
   (lines_before, lines_after) = (earlier.values().sum(), later.values().sum())
-  shifts = Set.of(earlier.keys() + later.keys()).keys().map(id => Shift {
+  ids = Set.of(earlier.keys() + later.keys()).keys()
+  shifts = ids.map(id => Shift {
     id,
     before: Share { count: earlier.get(id) else 0, total: lines_before },
     after: Share { count: later.get(id) else 0, total: lines_after },
   })
 
+  proof totals_leave_none_out(state, question, earlier, later, ids, shifts)
   Traffic { lines_before, lines_after, shifts }
 }
 

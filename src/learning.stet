@@ -37,16 +37,7 @@ pub fn learn(edit state: State, edit shelves: Shelves, line: Reading) -> Templat
   edit shelf = shelves.get_or_insert_by(length, () => Shelf(state.versions, length))
   match search(state, edit shelf, line) {
     :taken_by(id) => state.current_id(id)
-    :close_to(id) => {
-      wide = state.template(id).pattern.widened(line.pattern)
-        else panic("a close template has the line's length")
-      state.widen(id, wide)
-      prove if is_ready(old state, old shelves) {
-        homes.is_first_to_take(state, line, state.versions.size())
-      }
-
-      id
-    }
+    :close_to(id) => widen(edit state, id, line)
     :unlike_any => create(edit state, line)
   }
 }
@@ -57,7 +48,8 @@ type Found = taken_by(TemplateId) | close_to(TemplateId) | unlike_any
 // There are two searches, which find the same template. The index is quicker for a line that has a
 // rare word, and the shelf for one that hasn't.
 fn search(state: State, edit shelf: Shelf, line: Reading) -> Found {
-  claim may_be_widened(state, result, line)
+  claim if result is :close_to(id) { is_unpinned(state, id) }
+  claim if is_valid(state) and result is :close_to(id) { is_close(state, id, line.pattern) }
   claim if (old shelf).mirrors(state.versions, line.pattern.slots.size) {
     shelf.mirrors(state.versions, line.pattern.slots.size) and goes_home(state, result, line)
   }
@@ -141,19 +133,42 @@ fn closer_of(state: State, best: Choice?, version_id: VersionId, line: Pattern) 
   if may_widen == true { Choice { template: id, free_blanks } } else { best }
 }
 
+fn widen(edit state: State, id: TemplateId, line: Reading) -> TemplateId {
+  claim if is_unpinned(old state, id) { state.keeps_pins_of(old state) }
+  claim if is_valid(old state) and is_new(old state, line) { is_home(state, line, result) }
+
+  wide = state.template(id).pattern.widened(line.pattern)
+    else panic("a close template has the line's length")
+  state.widen(id, wide)
+  prove if is_valid(old state) and is_new(old state, line) {
+    homes.is_first_to_take(state, line, state.versions.size())
+  }
+
+  id
+}
+
+fn create(edit state: State, line: Reading) -> TemplateId {
+  claim if is_valid(old state) and is_new(old state, line) { is_home(state, line, result) }
+
+  state.last_template_id += 1
+  id = state.last_template_id
+  version = state.add_version(id, line.pattern)
+  state.templates.insert(id, Template { pattern: line.pattern, version })
+  state.tallies.insert(id, List.filled(line.pattern.slots.size, Tally {}))
+
+  id
+}
+
 pub spec fn is_ready(state: State, shelves: Shelves) -> Bool {
   is_valid(state) and every length, shelf in shelves { shelf.mirrors(state.versions, length) }
 }
 
-// Whether a template that's found close is unpinned, and has the line's alarm words.
-spec fn may_be_widened(state: State, found: Found, line: Reading) -> Bool {
-  if found is :close_to(id) { is_open_to(state, id, line.pattern) } else { true }
+spec fn is_unpinned(state: State, id: TemplateId) -> Bool {
+  state.templates.row(id)?.is_pinned == false
 }
 
-spec fn is_open_to(state: State, id: TemplateId, line: Pattern) -> Bool {
-  state.templates.row(id) is some(template)
-    and not template.is_pinned
-    and if is_valid(state) { template.pattern.has_alarms_of(line) }
+spec fn is_close(state: State, id: TemplateId, line: Pattern) -> Bool {
+  state.templates.row(id) is some(template) and template.pattern.has_alarms_of(line)
 }
 
 // Whether the line's home was found, if it has one.
@@ -167,16 +182,4 @@ spec fn goes_home(state: State, found: Found, line: Reading) -> Bool {
 
 spec fn is_new(state: State, line: Reading) -> Bool {
   every id: VersionId { not versions.takes(state.versions, id, line) }
-}
-
-fn create(edit state: State, line: Reading) -> TemplateId {
-  claim if is_valid(old state) and is_new(old state, line) { is_home(state, line, result) }
-
-  state.last_template_id += 1
-  id = state.last_template_id
-  version = state.add_version(id, line.pattern)
-  state.templates.insert(id, Template { pattern: line.pattern, version })
-  state.tallies.insert(id, List.filled(line.pattern.slots.size, Tally {}))
-
-  id
 }

@@ -67,6 +67,33 @@ spec fn counts_just_those_under(
     }
 }
 
+// Shifts that are made from each period's totals count every template.
+proof fn totals_leave_none_out(
+  state: State,
+  question: Question,
+  earlier: Map<TemplateId, Int>,
+  later: Map<TemplateId, Int>,
+  ids: [TemplateId],
+  shifts: [Shift],
+) {
+  require ids.all_distinct(id => id)
+  require every id: TemplateId { ids.has(id) == (earlier.has(id) or later.has(id)) }
+  require shifts.size == ids.size and every i, shift in shifts {
+    shift.id == ids[i]
+      and shift.before.count == counts.amount(earlier, shift.id)
+      and shift.before.total == counts.amount(earlier, none)
+      and shift.after.count == counts.amount(later, shift.id)
+      and shift.after.total == counts.amount(later, none)
+  }
+
+  claim if every of: TemplateId? {
+    counts.amount(earlier, of) == in_period(state, of, question.before)
+      and counts.amount(later, of) == in_period(state, of, question.after)
+  } {
+    counts_every_template(state, question, shifts)
+  }
+}
+
 // Nobody is told that a message is dying away unless its share really shrank.
 pub proof fn what_fell_has_shrunk(state: State, question: Question, fell: Findings) {
   claim if is_true_list(state, question, :fell, fell) {
