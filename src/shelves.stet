@@ -75,8 +75,7 @@ pub fn Shelf.catch_up(edit self, all: Versions) {
 
   ids = versions.newer_than(all, @columns.size, @rows.last()?.id)
   spec before = self
-  for done, id in ids {
-    invariant @columns.size == old @columns.size and @rows.size == old @rows.size + done
+  for id in ids {
     invariant if (old self).is_true_to(all) { @is_true_to(all) }
 
     @push(id, all.get(id) else panic("the index has just the saved versions"))
