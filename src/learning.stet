@@ -115,6 +115,11 @@ data Choice { template: TemplateId, free_blanks: Int }
 // This version's template, if it may be widened for the line and is closer than `best`. The closer
 // of two is the one that would have fewer free blanks, and then the older.
 fn closer_of(state: State, best: Choice?, version_id: VersionId, line: Pattern) -> Choice? {
+  claim if result != best and result is some(choice) {
+    is_unpinned(state, choice.template)
+      and if is_valid(state) { is_close(state, choice.template, line) }
+  }
+
   found = state.versions.read(
     version_id,
     version => (version.pattern.free_blanks_with(line), version.template),
@@ -148,6 +153,7 @@ fn widen(edit state: State, id: TemplateId, line: Reading) -> TemplateId {
 }
 
 fn create(edit state: State, line: Reading) -> TemplateId {
+  claim state.keeps_pins_of(old state)
   claim if is_valid(old state) and is_new(old state, line) { is_home(state, line, result) }
 
   state.last_template_id += 1
