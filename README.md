@@ -1,23 +1,33 @@
 # Log Pattern Counter
 
-An HTTP service that learns templates from raw log lines, and reports which kinds of message are new,
-surging or missing after a release, and which values changed inside them. NOTES.md says how lines are
-clustered.
+Nobody on call can read a million log lines. This HTTP service groups them into *templates*, such as
+`user <*> logged in from <#>`, with *blanks* where the words vary. It then compares two periods, such as
+the hours before and after a release, and tells you which kinds of message appeared, vanished, surged or
+fell, and which values changed inside them. It keeps every line, and can give each one back exactly.
 
-## Running it
-Build it with `stet build`. Each role has a list of `name:token` pairs, separated by commas. Use long
-random tokens in place of these. The server won't start unless all three roles have tokens, and no token
-has two roles.
+Shippers send it lines, and engineers read the reports. Maintainers can read too, and can *merge*
+templates that belong together, or *pin* one so that it never grows more general.
+
+## Getting started
+Build the server and start it. Each role has a list of `name:token` pairs, separated by commas. It won't
+start unless all three roles have tokens, and no token has two roles. Outside a trial, use long random
+tokens in place of these.
 
 ```sh
+stet build
 export SHIPPER_TOKENS=web:[REDACTED]
 export ENGINEER_TOKENS=ann:[REDACTED]
 export MAINTAINER_TOKENS=bo:[REDACTED]
 tmp/main
 ```
 
-It listens on `HOST` and `PORT` (127.0.0.1:8080), and keeps its data in the folder `DATA` (data). From
-another terminal, ship some lines, see what the noon release changed, and pin the new template:
+It listens on `HOST` and `PORT`, which are 127.0.0.1 and 8080 unless you set them. It keeps its data in the
+folder `DATA`, which is `data` by default. **Only copy that folder while the server is stopped,** whether or
+not it's for an upgrade, since a copy that's made while it runs may not open. Do make a copy before an
+upgrade. This release opens any earlier one's data, but an earlier one may not open this one's.
+
+### See what a release changed
+From another terminal, ship some lines from each side of a release at noon, and compare the two hours.
 
 ```sh
 curl 127.0.0.1:8080/lines -H 'Authorization: Bearer [REDACTED]' --json '{"lines": [
@@ -29,15 +39,29 @@ curl 127.0.0.1:8080/lines -H 'Authorization: Bearer [REDACTED]' --json '
 curl -G 127.0.0.1:8080/compare -H 'Authorization: Bearer [REDACTED]' \
   -d before_from=2027-01-06T11:00:00Z -d before_to=2027-01-06T12:00:00Z \
   -d after_from=2027-01-06T12:00:00Z -d after_to=2027-01-06T13:00:00Z
+```
 
+```json
+{"lines_before": 2, "lines_after": 2,
+ "appeared": {"total": 1, "templates": [
+   {"template": 3, "text": "query failed after <#> tries", "before": 0, "after": 1}]},
+ "vanished": {"total": 1, "templates": [
+   {"template": 2, "text": "cache warmed in <#>", "before": 1, "after": 0}]},
+ "surged": {"total": 0, "templates": []},
+ "fell": {"total": 0, "templates": []}}
+```
+
+The two logins are one template, which isn't listed because its share of the traffic hasn't moved. In a
+template, `<#>` stands for a word with a digit, and `<*>` for other words that vary. A maintainer can pin
+the new template like this:
+
+```sh
 curl -X PUT 127.0.0.1:8080/templates/3/pin -H 'Authorization: Bearer [REDACTED]'
 ```
 
-The report says that `query failed after <#> tries` appeared and `cache warmed in <#>` vanished. The
-two logins are one template, `user <*> logged in from <#>`, whose share hasn't moved.
-
+### See which values changed
 A change can also hide inside a template's blanks. Ship two more lines, and compare the values. By
-default a value needs 20 lines, so this asks for fewer:
+default a value needs 20 lines, so this asks for fewer.
 
 ```sh
 curl 127.0.0.1:8080/lines -H 'Authorization: Bearer [REDACTED]' --json '{"lines": [
@@ -62,16 +86,40 @@ curl -G 127.0.0.1:8080/compare/values -H 'Authorization: Bearer [REDACTED]
 `before` and `after` count the lines with that value, out of the template's `template_before` and
 `template_after`. `blank` is the place in a line's `values`, from 0, and `example` is a line's ID.
 
-`/compare/values` ignores a word that's only its own line's date, in any blank. That's the date of the
-line's `at` in UTC, written as `2027-01-07` or `2027/01/07`, as a whole word. It isn't in a list's `total`
-and uses up none of `limit`, but its line still counts in `template_before` and `template_after`.
-- Any other date is a value like any other. So is one that's written in another way, or is part of a
-  longer word, such as `app-2027-01-07.log`. So a log that's written in local time, or with dates such as
-  `Jan 7`, can still have its dates listed.
-- If a date is its own line's on only some lines, the others have to earn it a row, and that row counts
-  every line that has it. So `job due 2027-01-07` hasn't vanished just because that day has come.
+## Routes
+| Route | Who | What it does |
+|-|-|-|
+| `POST /lines` | shipper | It saves a batch, and returns each line's `id` and `template`. If you send an `Idempotency-Key`, a retry within a day is safe. |
+| `GET /lines/:id` | engineer | It returns the line's exact `text`, its `template`, and its `values` for that template's blanks. |
+| `GET /templates?cursor&limit` | engineer | It lists the templates, oldest first. |
+| `GET /templates/:id` | engineer | It returns a template's `text`, `count`, `first_seen`, `last_seen`, `pinned` and `old_ids`, which are the IDs of those that were merged into it. |
+| `GET /templates/:id/values` | engineer | It lists up to 100 common values for each blank. Once a blank has had more, a count may be short by up to `undercount`. |
+| `GET /templates/:id/counts?from&to&step` | engineer | It returns the template's count in each `minute` (the default), `hour` or `day`. |
+| `GET /templates/:id/lines?from&cursor&limit` | engineer | It lists the template's lines in time order, and then in the order that they arrived. |
+| `GET /compare?before_from&before_to&after_from&after_to&factor&min_count&limit` | engineer | It lists the templates that `appeared`, `vanished`, `surged` and `fell`. |
+| `GET /compare/values?before_from&before_to&after_from&after_to&factor&min_count&min_percent&template&limit` | engineer | It lists the values that `appeared`, `vanished` and `surged` in the blanks of one `template`, or of all that have lines in both periods. |
+| `PUT` or `DELETE /templates/:id/pin` | maintainer | It pins the template, or takes the pin off. |
+| `POST /templates/:id/merge` | maintainer | It merges the template `{"into": ID}`. With `"and_covered": true`, up to 5,000 others that the result covers are merged in too, and `covered_left` says how many remain. If `:id` was already merged into some other template, the reply is 409 `already_merged`. |
+| `GET /healthz` | anyone | It says whether the server is ready. |
 
-## Alarm words
+A maintainer can also do all that an engineer can. Times are RFC 3339, and a period includes its start
+but not its end. `limit` is 50 unless you ask for up to 200, and a page's `next` is the following `cursor`.
+
+## Reading the reports
+`/compare` judges each template by its share of all the traffic, so doubling everything flags nothing. A
+template *surged* if its share is at least `factor` times what it was, which is 2 by default. It *fell* if
+it would have surged with the periods swapped, so one late line doesn't hide a message that has stopped.
+To be listed, a template needs `min_count` lines, which is 1 by default.
+
+A template that already had over half of the traffic can't surge at `factor` 2, since its share can't
+double. Its flood can still put the others in `fell`, even if their counts are the same as before.
+
+`/compare/values` judges each value in the same way, by its share of its own template's lines. By default
+a value needs 20 lines (`min_count`) and a share of 1% (`min_percent`).
+
+The rest of this section is fine print, and NOTES.md has the other rules, such as how lines are grouped.
+
+### Alarm words
 A word such as `error` or `failed` keeps a line out of the template for good news, so that it shows up in
 `/compare`. src/alarms.stet lists them, and `can’t` counts as `can't`. In upper or lower case, one is found:
 - by itself, or as a part of a longer word, as in `ERROR:root:mail` or `status:failed`;
@@ -81,65 +129,57 @@ A word such as `error` or `failed` keeps a line out of the template for good new
 
 Any other form can still hide an error in a blank, such as `TimeoutError`, `errors`, `#011ERROR`, `␛[mERROR`
 or `\u001b[Kerror`. So can a template that an earlier release saved, since it keeps its lines. If it took
-`'failed'.` along with `'done'.` then, it still does.
+`'failed'.` along with `'done'.` then, it still does. `/compare/values` lists such a word once it meets the
+thresholds.
 
-## Routes
-| Route | Who | What it does |
-|-|-|-|
-| `POST /lines` | shipper | Saves a batch, and returns each line's `id` and `template`. Send an `Idempotency-Key`, and a retry within a day is safe |
-| `GET /lines/:id` | engineer | The line's exact `text`, its `template`, and its `values` for that template's blanks |
-| `GET /templates?cursor&limit` | engineer | The templates, oldest first |
-| `GET /templates/:id` | engineer | A template's `text`, `count`, `first_seen`, `last_seen`, `pinned` and `old_ids` |
-| `GET /templates/:id/values` | engineer | Up to 100 common values for each blank. Once it has had more, a count may be short by up to `undercount` |
-| `GET /templates/:id/counts?from&to&step` | engineer | Its count in each `minute` (the default), `hour` or `day` |
-| `GET /templates/:id/lines?from&cursor&limit` | engineer | Its lines, in time order, and then in the order that they arrived |
-| `GET /compare?before_from&before_to&after_from&after_to&factor&min_count&limit` | engineer | The templates that `appeared`, `vanished`, `surged` and `fell`. A surge is a share of traffic that's at least `factor` (2) times what it was. `fell` has those that would have surged with the periods swapped, so one late line doesn't hide a message that has stopped. Each needs `min_count` (1) lines |
-| `GET /compare/values?before_from&before_to&after_from&after_to&factor&min_count&min_percent&template&limit` | engineer | The values that `appeared`, `vanished` and `surged` in the blanks of one `template`, or of all that have lines in both periods. A share is of the template's own lines. Each value needs `min_count` (20) lines and a share of `min_percent` (1) |
-| `PUT` or `DELETE /templates/:id/pin` | maintainer | Pins the template, or takes the pin off |
-| `POST /templates/:id/merge` | maintainer | Merges it `{"into": ID}`. With `"and_covered": true`, up to 5,000 others that the result covers are merged in too. `covered_left` says how many remain. If `:id` was already merged into some other template, the reply is 409 `already_merged` |
-| `GET /healthz` | anyone | Says whether the server is ready |
-
-A maintainer can also do all that an engineer can. Times are RFC 3339, and a period includes its start
-but not its end. `limit` is 50 unless you ask for up to 200, and a page's `next` is the following `cursor`.
-A page of very long templates may be shorter. Other replies can reach 315 MB, and one that the server
-hasn't the memory for gets a 507 or a 500, so ask for fewer rows.
+### Dates
+`/compare/values` ignores a word that's only its own line's date, in any blank. That's the date of the
+line's `at` in UTC, written as `2027-01-07` or `2027/01/07`, as a whole word. It isn't in a list's `total`
+and uses up none of `limit`, but its line still counts in `template_before` and `template_after`.
+- Any other date is a value like any other. So is one that's written in another way, or is part of a
+  longer word, such as `app-2027-01-07.log`. So a log that's written in local time, or with dates such as
+  `Jan 7`, can still have its dates listed.
+- If a date is its own line's on only some lines, the others have to earn it a row, and that row counts
+  every line that has it. So `job due 2027-01-07` hasn't vanished just because that day has come.
 
 ## Limits
-A batch may have 1,000 lines and 1 MiB, and a line 64 KiB. The rest were measured on a four-core machine.
-- *Speed.* A million lines with three IDs each took 38 seconds to ship if they were of 100 templates,
-  110 if of 1,000, and 190 if of 10,000.
-  - 22,000 lines that each name another file took 1.5 s, in a folder of 68 bytes or of 500.
-  - Lines with no rare word get slower as their templates grow, even if those have been merged. 30,000 of
-    a CSV log with ten short lists of words took 5 s, and 300,000 took 100 s. 5,000 of a message with 40
-    true-or-false settings took 2 s, and 85,000 took 100 s.
-- *Comparing values.* With a million lines in the two periods, it took 4 to 7 seconds while shipping went
-  on, whether they were of one template or 10,000. It reads every line, and one that's too large gets
-  an error and no rows. Ask again for shorter periods, or for one `template`.
-  - It gets 503 or 504 after 30 seconds. Four million lines of 100 templates only just finished, and five
-    million didn't. Comparisons share the cores, so of six at once, the slowest million took 19 seconds.
-  - It gets 507 if one template's values need over 1 GiB, or about three quarters of `STET_MEMORY`. With
-    five blanks, four million lines of one template fit, and five million didn't. A million of those
-    need about 250 MB, and a million of a 680-byte JSON line about 650 MB.
-- *Disk.* No line is ever deleted, so when the disk is full, new batches are refused.
-- *Memory.* Every pattern stays in memory, even after a merge. With `STET_MEMORY` at 256 MB, batches got
-  503 after 78,000 templates of 30 words.
-- *A batch's CPU time.* One that needs over 10 s gets 422, and has to be sent in smaller parts. Other
-  writers wait meanwhile. That can still happen with some 100,000 templates of one length that have no
-  rare word. With lines of 100 words drawn at random from 10, where each made its own template, the 100th
-  full batch took 9 s, and the 155th got it. With 30 such words, the 94th took 2 s. With 40 words that were
-  each `1:ok` or `1:err`, the 57th took 3 s.
-- *A batch's size.* One gets 413, and has to be split too, if its rows come to over 64 MiB. Those include
-  all the common values of each template that it has a line for. A batch of 1,000 templates, each with
-  20 blanks of 36-byte IDs, got it once each blank had 83 values.
-- *A template's old IDs.* With 5,000 that had 200 lines each, 50 pages of its lines took 3 s. With 450,000,
-  one page took 5 s, and so did merging it away. With 600,000, merging it away got 413, though others can
-  still be merged into it.
+The times and sizes that are given as examples were measured on a four-core machine.
 
-Stop the server and back up `DATA` before an upgrade. This release opens an earlier one's data, but that
-can't open this one's.
+### Shipping
+- **A batch may have 1,000 lines and 1 MiB, and a line may have 64 KiB.**
+- **Shipping slows as templates multiply.** A million lines take about 40 seconds with 100 templates, and
+  about three minutes with 10,000. Lines with no rare word slow the most, even after their templates are
+  merged. A CSV log that's drawn from short lists of words takes 5 seconds for its first 30,000 lines, and
+  100 seconds for 300,000.
+- **A batch that needs over 10 seconds of CPU time gets 422,** and other writers wait meanwhile. That can
+  happen with some 100,000 templates of one length that have no rare word. Send it in smaller parts.
+- **A batch whose rows come to over 64 MiB gets 413,** and has to be split too. Its rows include all the
+  common values of each template that it has a line for, so 1,000 templates that each have 20 blanks of
+  long IDs can reach that.
 
-## What's checked
-**Proved**
+### Reading
+- **A comparison of values gets 503 or 504 after 30 seconds.** It reads every line in both periods. There's
+  no limit on those as such, but a million take 4 to 7 seconds, and about four million is the most that
+  finish. Ask again for shorter periods, or for one `template`.
+- **It gets 507 if one template's values need over 1 GiB,** or about three quarters of `STET_MEMORY`. A
+  million lines need about 250 MB with five blanks, and about 650 MB if each is 680 bytes of JSON.
+- **Many comparisons at once can get 429.** Those that run share the cores, so each takes longer. Ask again
+  when fewer are running.
+- **A reply can reach 315 MB.** One that the server hasn't the memory for gets 507 or 500, so ask for fewer
+  rows. A page of very long templates may be shorter than `limit`.
+
+### Storage
+- **No line is ever deleted,** so when the disk is full, new batches are refused.
+- **Every pattern stays in memory, even after a merge,** and batches get 503 once that's full. With
+  `STET_MEMORY` at 256 MB, there's room for about 78,000 templates of 30 words.
+- **A template with very many old IDs is slow to list and to merge away.** With 5,000, a page of its lines
+  takes under a tenth of a second. With 450,000, a page takes 5 seconds, and so does merging it away. With
+  600,000, merging it away gets 413, though others can still be merged into it.
+
+## What's proved and what's tested
+A proof covers every input, and a test covers only those that it tries.
+
+### What's proved
 - *Lines.* Each line of a batch gets the next ID, and no other line is saved. Reading that ID, then or
   after any later changes, gives the line's own time and its exact text. No route changes or removes a
   saved line, or any version of a pattern.
@@ -179,7 +219,7 @@ can't open this one's.
 - *Pins.* While a template is pinned, no route changes its pattern or merges it away. Putting a pin on
   and taking it off are only tested.
 
-**Where the proofs stop**
+### Where the proofs stop
 - They start from a request that has been read, and end at a reply that has yet to be written as JSON.
   The handlers' few lines in between are only tested, such as which period is "before". For lines, the
   proof is of `ship_and_read`, which makes the same calls as the two handlers.
@@ -189,28 +229,44 @@ can't open this one's.
   route keeps it so, but nothing checks the rows that another release saved.
 - They take the toolchain's word for what its store does.
 
-**Checked at every change,** which is refused if it fails
+### What's checked at every change
+The server refuses a change to its data unless these hold.
 - Each new line adds 1 to its own template's minute, hour and day, and no other bucket moves.
 - A template's total moves only by its own new lines and by the totals that are merged into it.
 - Every old ID follows its template, which still covers the pattern that the ID had.
 - Only a shipper adds lines, and only a maintainer pins or merges.
 
-**Only tested**
-- Where words begin and end, and which template a line widens or starts if none covers it.
-- Speed. The scripts in test/ time long words, logs with no rare word, and listing after a large merge.
-- A template's text, `first_seen` and `last_seen`, a line's `values`, and which templates `and_covered` takes.
-- Finding the rows for a template's `counts` and `lines` routes, and paging.
-- Common values and their `undercount`.
-- For `/compare/values`: finding the templates and their lines in each period, a row's `example`, each
-  list's order, `total` and cut, and that a report too large for the memory is refused. The refusal after
-  30 seconds was only tried by hand.
-- Who may read, retries, callers at the same time, and surviving crashes and disk faults.
+### What's only tested
+- Tests alone cover where words begin and end, and which template a line widens or starts if none covers it.
+- They cover a template's text, `first_seen` and `last_seen`, a line's `values`, and which templates
+  `and_covered` takes.
+- They cover common values and their `undercount`, paging, and finding the rows for a template's `counts`
+  and `lines` routes.
+- For `/compare/values`, they cover finding the templates and their lines in each period, a row's `example`,
+  each list's order, `total` and cut, and that a report too large for the memory is refused. The refusal
+  after 30 seconds, and the 429 for many at once, were only tried by hand.
+- They cover who may read, retries, callers at the same time, and surviving crashes and disk faults.
+- The scripts in test/ time long words, logs with no rare word, and listing after a large merge.
 
 src/histories.tests takes the server through random batches, pins, merges and restarts. It compares
 the replies with those that src/model.tests works out from a plain list of what was shipped.
 
+## Working on the code
+A batch comes in at src/line_routes.stet. Each line is split by words.stet, read by pattern.stet and
+alarms.stet, given a template by learning.stet, and saved by batches.stet. The reports are worked out in
+comparison.stet and value_comparison.stet. state.stet has the stored data and the rules for changing it, and
+earlier_releases.stet says which lines the templates in old data take. Tests share the helpers in
+fixtures.tests and scenes.tests, and scripts share those in test/driver.stet.
+
+A change has to pass these two commands. The scripts are too slow for their time limits without `--thorough`.
+
+```sh
+stet prove --thorough
+stet test --thorough --scripts
+```
+
 slow/million.stet plants four changes among a million lines, and fails unless `/compare/values` lists just
-those within 30 s, while shipping goes on. slow/merged_lines.stet pages through a million lines of 5,000
+those within 30 seconds, while shipping goes on. slow/merged_lines.stet pages through a million lines of 5,000
 merged templates. They're too slow for `stet test`, so after `stet build`, run each like this:
 
 ```sh
